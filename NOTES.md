@@ -1,0 +1,16 @@
+# Notes
+
+## Open questions about the spec
+- **Which alternative roots are "closest"?** We take it to mean the runners-up by the measure that chose the root, and not the places nearest to it in the tree. For the midpoint these are the same.
+- **May a length be negative?** Neighbor joining sometimes gives one. A tree that has one is refused, with the branch's number, since a path then has no one middle, and setting it to zero would change distances without the user knowing.
+- **Should a former root be removed?** The spec's input is unrooted, so a node with just two branches is kept like any other. Removing it would lose its data, and one of two labels.
+- **Which leaves are the intruders?** We take the branch that has all the outsiders on one side with the fewest other leaves, and report those other leaves. So one stray outsider deep among the rest makes many intruders.
+
+## Rules that must always hold
+1. Rerooting never changes the distance between any two leaves.
+2. Every branch label still separates the same two sets of leaves.
+3. None of my nodes, branches or data is lost, every leaf is still a leaf, and everything hangs from the one root.
+4. The root is where I asked for it: at the middle of the longest path, between the outsiders and the rest, or where leaf depths vary least.
+5. If no single branch divides the outsiders from the rest, I'm told which leaves intrude, and I get no tree that pretends otherwise.
+6. The alternatives are different roots, in order, and no better one was passed over.
+7. What isn't a tree with usable lengths is refused, and never repaired behind my back.
