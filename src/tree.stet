@@ -1,0 +1,68 @@
+// An unrooted tree with branch lengths, and the user's data on its nodes and branches.
+import ./walk { Branch, ShapeError, Walk, walk_from }
+
+// Nodes and branches are numbered by their places in these lists. A leaf is a node with one branch.
+pub type Tree<Value: Owned, Label: Owned> {
+  pub readonly nodes: List<Value>,
+  pub readonly branches: List<Branch<Label>>,
+  // A walk from node 0, which is only an order to visit the nodes in, and says nothing of a root.
+  internal walk: Walk,
+}
+
+// Why a list of nodes and branches isn't a tree that can be rooted. Each number is a branch's,
+// except in `not_connected`, where it's that of a node which can't be reached from node 0.
+pub type TreeError =
+  | no_branches
+  | unknown_end(Int)
+  | bad_length(Int)
+  | too_long
+  | not_connected(Int)
+  | closes_loop(Int)
+
+TreeError is Shown {
+  fn text(self) -> Text {
+    match self {
+      :no_branches => "a tree needs at least one branch"
+      :unknown_end(branch) => "branch {branch} ends at a node that doesn't exist"
+      :bad_length(branch) => "the length of branch {branch} is negative or isn't finite"
+      :too_long => "the lengths add up to more than half of the largest float"
+      :not_connected(node) => "node {node} isn't connected to node 0"
+      :closes_loop(branch) => "branch {branch} closes a loop"
+    }
+  }
+}
+
+pub fn Tree.new(take nodes: List<Value>, take branches: List<Branch<Label>>) -> Tree<Value, Label>
+    fails TreeError {
+  if branches.is_empty() { fail TreeError.no_branches }
+  var total_length = 0.0
+  for number, branch in branches {
+    if not (0 <= branch.from < nodes.size and 0 <= branch.to < nodes.size) {
+      fail TreeError.unknown_end(number)
+    }
+
+    if not (branch.length >= 0.0 and branch.length.is_finite()) {
+      fail TreeError.bad_length(number)
+    }
+
+    total_length += branch.length
+  }
+
+  // With this much room, no path's length can overflow, however its sum is rounded.
+  if total_length > F64.max_value() / 2.0 { fail TreeError.too_long }
+
+  walk = walk_from(0, nodes.size, branches) catch e {
+    match e {
+      :not_connected(node) => fail TreeError.not_connected(node)
+      :closes_loop(branch) => fail TreeError.closes_loop(branch)
+    }
+  }
+
+  Tree { nodes, branches, walk }
+}
+
+pub fn Tree.is_leaf(self, node: Int) -> Bool {
+  require 0 <= node < @nodes.size
+
+  @walk.touching[node].size == 1
+}
