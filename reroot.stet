@@ -2,9 +2,36 @@
 
 pub module
 
-import ./src/tree
+import ./src/rooted
+import ./src/tree as unrooted
 import ./src/walk
 
 pub type Branch<Label: Owned> = walk.Branch<Label>
-pub type Tree<Value: Owned, Label: Owned> = tree.Tree<Value, Label>
-pub type TreeError = tree.TreeError
+pub type Tree<Value: Owned, Label: Owned> = unrooted.Tree<Value, Label>
+pub type TreeError = unrooted.TreeError
+
+pub type Position = rooted.Position
+pub type Rooted<Value: Owned, Label: Owned> = rooted.Rooted<Value, Label>
+pub type RootedNode<Value: Owned> = rooted.RootedNode<Value>
+pub type RootedBranch<Label: Owned> = rooted.RootedBranch<Label>
+
+pub data BadPosition { position: Position }
+
+BadPosition is Shown {
+  fn text(self) -> Text {
+    match @position {
+      :at_node(node) => "node {node} is a leaf or doesn't exist, so it can't be the root"
+      :on_branch(branch, distance) => "the tree has no point at {distance} along branch {branch}"
+    }
+  }
+}
+
+// Hangs the tree from a position of your choice. A position on a branch always splits it, even at
+// one of its ends.
+pub fn at<Value: Owned + Copy, Label: Owned + Copy>(
+  tree: Tree<Value, Label>,
+  position: Position,
+) -> Rooted<Value, Label> fails BadPosition {
+  if not rooted.can_root_at(tree, position) { fail BadPosition { position } }
+  rooted.rehang(tree, position)
+}

@@ -1,0 +1,139 @@
+// Hangs a tree from a given position.
+//
+// A branch keeps its number, length and label, and only its direction is worked out. So no label
+// is ever handed from one node to another, which is how rerooting usually misplaces them.
+import ./tree { Tree }
+import ./walk { Branch, walk_from }
+
+// A place for a root: a node that isn't a leaf, or a branch and a distance from its `from` end.
+pub type Position = at_node(Int) | on_branch(Int, F64)
+
+pub data RootedNode<Value: Owned> {
+  // This is none only for a root that was added to split a branch.
+  value: Value?,
+  // The branch to its parent, which is none only for the root.
+  above: Int?,
+  // The branches to its children, by rising number.
+  below: List<Int>,
+  // How many branches lie between it and the root.
+  level: Int,
+}
+
+pub data RootedBranch<Label: Owned> {
+  parent: Int,
+  child: Int,
+  length: F64,
+  label: Label,
+  // Its number in the unrooted tree, which the two parts of a split branch share.
+  original: Int,
+}
+
+// Nodes and branches have the numbers that they had in the unrooted tree. If a branch was split,
+// the root is an extra node at the end, and the part on the `to` side is an extra branch.
+pub data Rooted<Value: Owned, Label: Owned> {
+  root: Int,
+  nodes: List<RootedNode<Value>>,
+  branches: List<RootedBranch<Label>>,
+  // Every node, each followed directly by all that hang below it.
+  preorder: List<Int>,
+}
+
+// Returns each node's distance from the root, by the node's number.
+pub fn Rooted.depths(self) -> List<F64> {
+  var depths = List.filled(@nodes.size, 0.0)
+  for node in @preorder {
+    number = @nodes[node].above else continue
+    depths[node] = depths[@branches[number].parent] + @branches[number].length
+  }
+
+  depths
+}
+
+// A leaf can't be the root, since it would stop being a leaf.
+pub fn can_root_at<Value: Owned, Label: Owned>(
+  tree: Tree<Value, Label>,
+  position: Position,
+) -> Bool {
+  match position {
+    :at_node(node) => 0 <= node < tree.nodes.size and not tree.is_leaf(node)
+    :on_branch(number, distance) => {
+      tree.branches.get(number) is some(branch) and 0.0 <= distance <= branch.length
+    }
+  }
+}
+
+pub fn rehang<Value: Owned + Copy, Label: Owned + Copy>(
+  tree: Tree<Value, Label>,
+  position: Position,
+) -> Rooted<Value, Label> {
+  require can_root_at(tree, position)
+
+  var values = tree.nodes.map(value => some(value)), branches = copy tree.branches
+  var originals = List.filled_by(branches.size, number => number)
+  root = match position {
+    :at_node(node) => node
+    :on_branch(number, distance) => {
+      added = values.size
+      values.push(none)
+      originals.push(number)
+      split(edit branches, number, distance, added)
+      added
+    }
+  }
+
+  hang_from(root, values, branches, originals)
+}
+
+// Puts the node `middle` on a branch. Both parts get the label, since both divide the leaves as the
+// whole branch did.
+fn split<Label: Owned + Copy>(
+  edit branches: List<Branch<Label>>,
+  number: Int,
+  distance: F64,
+  middle: Int,
+) {
+  whole = branches[number]
+  (near, far) = split_length(whole.length, distance)
+  branches[number] = Branch { ..whole, to: middle, length: near }
+  branches.push(Branch { ..whole, from: middle, length: far })
+}
+
+// Returns two lengths whose sum is `length`, with no rounding. `distance` and `length - distance`
+// wouldn't do, since that subtraction may round. But it can only round if `far` is at least half of
+// `length`, and then subtracting `far` is exact (Sterbenz's lemma).
+fn split_length(length: F64, distance: F64) -> (F64, F64) {
+  far = length - distance
+  (length - far, far)
+}
+
+fn hang_from<Value: Owned + Copy, Label: Owned + Copy>(
+  root: Int,
+  values: [Value?],
+  branches: [Branch<Label>],
+  originals: [Int],
+) -> Rooted<Value, Label> {
+  walk = walk_from(root, values.size, branches) catch _ {
+    panic("a Tree is connected and has no loop, even with a branch split")
+  }
+
+  nodes = List.filled_by(values.size, node => RootedNode {
+    value: values[node],
+    above: walk.above[node],
+    below: walk.touching[node].filter(number => walk.above[node] != number),
+    level: walk.levels[node],
+  })
+
+  turned = List.filled_by(branches.size, number => {
+    branch = branches[number]
+    child = if walk.above[branch.to] == number { branch.to } else { branch.from }
+    RootedBranch {
+      parent: branch.other_end(child),
+      child,
+      length: branch.length,
+      label: branch.label,
+      original: originals[number],
+    }
+  })
+
+  Rooted { root, nodes, branches: turned, preorder: walk.order }
+}
