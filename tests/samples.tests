@@ -1,4 +1,5 @@
 // Trees for the tests. Each node holds its name, and each branch is labeled with its own number.
+import random
 import reroot { Branch, Rooted, Tree }
 
 pub type Sample = Tree<Text, Int>
@@ -33,4 +34,41 @@ fn written_from(rooted: Rooted<Text, Int>, node: Int) -> Text {
 
   name = rooted.nodes[node].value else ""
   if children.is_empty() { name } else { "({children.join(",")}){name}" }
+}
+
+// Makes any tree of up to 15 nodes, by adding one at a time. The seed shuffles the numbers of the
+// nodes and branches, and the ends of each branch.
+pub data Recipe { first: Sprout, rest: Sprouts, seed: u32 }
+pub data Sprout { on: u8, length: u8 }
+pub type Sprouts = List<Sprout> where it.size <= 13
+
+// Lengths are whole numbers from 0 to 7 times `unit`, so that ties and zeros are common. Each
+// node's name is its number.
+pub fn Recipe.tree(self, unit: F64 = 1.0) -> Sample {
+  sprouts = [@first] + @rest
+  var rng = random.new(@seed), numbers = List.filled_by(sprouts.size + 1, node => node)
+  names = numbers.map(node => "{node}").join(" ")
+  rng.shuffle(edit numbers)
+
+  var links = List<(Int, Int, F64)>()
+  for index, sprout in sprouts {
+    stem = numbers[index - Int(sprout.on) % (index + 1)]
+    tip = numbers[index + 1]
+    length = F64(sprout.length % 8) * unit
+    links.push(if rng.below(2) == 0 { (stem, tip, length) } else { (tip, stem, length) })
+  }
+
+  rng.shuffle(edit links)
+  tree_of(names, links)
+}
+
+// Generated recipes lean toward small and extreme trees, and these are more even.
+pub fn random_recipe(seed: u32) -> Recipe {
+  var rng = random.new(seed)
+  sprouts = List.filled_by(1 + rng.below(14), _ => Sprout {
+    on: u8(rng.below(256)),
+    length: u8(rng.below(8)),
+  })
+
+  Recipe { first: sprouts[0], rest: copy sprouts[1..], seed }
 }

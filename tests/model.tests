@@ -1,0 +1,55 @@
+// Slow, obvious versions of the spec's terms. They read only lists of nodes and branches, and call
+// nothing of the package's.
+import reroot { Rooted }
+import ./samples { Sample }
+
+pub data Link { a: Int, b: Int, length: F64 }
+pub data Graph { size: Int, links: List<Link> }
+
+pub fn graph_of(tree: Sample) -> Graph {
+  links = tree.branches.map(branch => Link { a: branch.from, b: branch.to, length: branch.length })
+  Graph { size: tree.nodes.size, links }
+}
+
+pub fn graph_of_rooted(rooted: Rooted<Text, Int>) -> Graph {
+  links =
+    rooted.branches.map(branch => Link { a: branch.parent, b: branch.child, length: branch.length })
+  Graph { size: rooted.nodes.size, links }
+}
+
+pub fn Graph.degree(self, node: Int) -> Int {
+  @links.count(link => link.a == node or link.b == node)
+}
+
+pub fn Graph.leaves(self) -> List<Int> {
+  List.filled_by(@size, node => node).filter(node => @degree(node) == 1)
+}
+
+// Returns the distance to each node, or none if the way there is through the link `cut`.
+fn Graph.spread(self, start: Int, cut: Int?) -> List<F64?> {
+  var found = List<F64?>.filled(@size, none)
+  found[start] = 0.0
+  for _ in 0..@size {
+    for number, link in @links {
+      if cut == number { continue }
+      match (found[link.a], found[link.b]) {
+        (some(distance), none) => found[link.b] = distance + link.length
+        (none, some(distance)) => found[link.a] = distance + link.length
+        else => {}
+      }
+    }
+  }
+
+  found
+}
+
+pub fn Graph.distances(self, start: Int) -> List<F64> {
+  @spread(start, none).map(distance => distance else panic("a tree is connected"))
+}
+
+// The two sets of leaves that are left when a link is cut. The one with the lowest leaf is first.
+pub fn Graph.divided_by(self, cut: Int) -> [List<Int>; 2] {
+  leaves = @leaves()
+  found = @spread(leaves[0], cut)
+  [leaves.filter(leaf => found[leaf] is not none), leaves.filter(leaf => found[leaf] is none)]
+}
