@@ -2,6 +2,8 @@
 
 pub module
 
+import ./src/midpoint
+import ./src/ranking
 import ./src/rooted
 import ./src/tree as unrooted
 import ./src/walk
@@ -14,6 +16,21 @@ pub type Position = rooted.Position
 pub type Rooted<Value: Owned, Label: Owned> = rooted.Rooted<Value, Label>
 pub type RootedNode<Value: Owned> = rooted.RootedNode<Value>
 pub type RootedBranch<Label: Owned> = rooted.RootedBranch<Label>
+
+pub type Candidate = ranking.Candidate
+pub type Rooting<Value: Owned, Label: Owned> = ranking.Rooting<Value, Label>
+
+// How many runners-up are returned, unless you ask for another number.
+pub const default_alternatives = 3
+
+// Roots the tree at the middle of the longest path between two leaves. A score is the distance to
+// the farthest leaf, so the alternatives are the inner nodes that are nearest to that middle.
+pub fn at_midpoint<Value: Owned + Copy, Label: Owned + Copy>(
+  tree: Tree<Value, Label>,
+  alternatives: Size = default_alternatives,
+) -> Rooting<Value, Label> {
+  ranking.choose(tree, midpoint.candidates(tree), alternatives)
+}
 
 pub data BadPosition { position: Position }
 

@@ -1,6 +1,6 @@
 // Slow, obvious versions of the spec's terms. They read only lists of nodes and branches, and call
 // nothing of the package's.
-import reroot { Rooted }
+import reroot { Position, Rooted }
 import ./samples { Sample }
 
 pub data Link { a: Int, b: Int, length: F64 }
@@ -52,4 +52,30 @@ pub fn Graph.divided_by(self, cut: Int) -> [List<Int>; 2] {
   leaves = @leaves()
   found = @spread(leaves[0], cut)
   [leaves.filter(leaf => found[leaf] is not none), leaves.filter(leaf => found[leaf] is none)]
+}
+
+// The distance from a position to each leaf.
+pub fn Graph.leaf_depths(self, position: Position) -> List<F64> {
+  match position {
+    :at_node(node) => {
+      distances = @distances(node)
+      @leaves().map(leaf => distances[leaf])
+    }
+    :on_branch(number, distance) => {
+      link = @links[number]
+      from_a = @distances(link.a)
+      from_b = @distances(link.b)
+      @leaves().map(leaf => min(from_a[leaf] + distance, from_b[leaf] + (link.length - distance)))
+    }
+  }
+}
+
+pub fn largest(numbers: [F64]) -> F64 {
+  var found = numbers[0]
+  for number in numbers { found = max(found, number) }
+  found
+}
+
+pub fn Graph.longest_path(self) -> F64 {
+  largest(@leaves().map(leaf => largest(@leaf_depths(:at_node(leaf)))))
 }

@@ -1,9 +1,22 @@
 // Checks that turning a tree changes nothing about it, wherever the root is.
-import reroot { Position, Rooted }
+import reroot { Position, Rooted, Rooting }
 import ./model { graph_of, graph_of_rooted }
 import ./samples { Recipe, Sample, random_recipe }
 
-pub fn expect_same_tree(tree: Sample, rooted: Rooted<Text, Int>) {
+// What every way of choosing a root has to give.
+pub fn expect_sound_rooting(tree: Sample, rooting: Rooting<Text, Int>) {
+  expect_same_tree(tree, rooting.tree)
+  expect rooting.tree == reroot.at(tree, rooting.chosen.position)
+  ranked = [rooting.chosen] + rooting.alternatives
+  for index, candidate in ranked {
+    expect reroot.at(tree, candidate.position) succeeds
+    expect ranked[..index].all(
+      better => better.score <= candidate.score and better.position != candidate.position
+    )
+  }
+}
+
+fn expect_same_tree(tree: Sample, rooted: Rooted<Text, Int>) {
   expect_same_leaves_and_distances(tree, rooted)
   expect_same_divisions(tree, rooted)
   expect_same_values(tree, rooted)

@@ -1,0 +1,60 @@
+// Finds the point on each branch where the leaves on its two sides are equally deep.
+import ./ranking { Candidate }
+import ./rooted { Position }
+import ./sides { Sides, Summary, summarize }
+import ./tree { Tree }
+
+// A summary whose score is lowest where the two sides' depths are equal, and grows from there.
+pub trait Balanced {
+  depth(self) -> F64
+  score(self) -> F64
+}
+
+// A point this close to a node, as a share of the depths that placed it, is taken to be the node.
+// Otherwise paths of 0.1 + 0.2 and 0.3 would have their middle on a sliver made by rounding.
+const rounding_slack = 1e-12
+
+// Returns the best root on each branch, or both ends of a branch that's too short to tell them
+// apart. `empty` summarizes no leaves, and `leaf` one at depth 0.
+pub fn balanced_candidates<Value: Owned, Label: Owned, S: Summary + Balanced + Plain>(
+  tree: Tree<Value, Label>,
+  empty: S,
+  leaf: S,
+) -> List<Candidate> {
+  var candidates = List<Candidate>()
+  for number, side in summarize(tree, empty, _ => leaf) {
+    branch = tree.branches[number]
+
+    // This may be past either end, but never past a leaf, since the depth on that side is 0.
+    distance = (branch.length + (side.to.depth() - side.from.depth())) / 2.0
+    slack = (side.from.depth() + branch.length + side.to.depth()) * rounding_slack
+    is_at_from = distance <= slack and not tree.is_leaf(branch.from)
+    is_at_to = branch.length - distance <= slack and not tree.is_leaf(branch.to)
+
+    if is_at_from {
+      candidates.push(scored(:at_node(branch.from), side, 0.0, branch.length))
+    }
+
+    if is_at_to {
+      candidates.push(scored(:at_node(branch.to), side, branch.length, 0.0))
+    }
+
+    if not is_at_from and not is_at_to {
+      candidates.push(
+        scored(:on_branch(number, distance), side, distance, branch.length - distance)
+      )
+    }
+  }
+
+  candidates
+}
+
+// The position is `near` from its branch's `from` end, and `far` from the other.
+fn scored<S: Summary + Balanced + Plain>(
+  position: Position,
+  side: Sides<S>,
+  near: F64,
+  far: F64,
+) -> Candidate {
+  Candidate { position, score: side.from.moved(near).joined(side.to.moved(far)).score() }
+}
