@@ -2,6 +2,7 @@
 
 pub module
 
+import ./src/even_depths
 import ./src/midpoint
 import ./src/ranking
 import ./src/rooted
@@ -30,6 +31,15 @@ pub fn at_midpoint<Value: Owned + Copy, Label: Owned + Copy>(
   alternatives: Size = default_alternatives,
 ) -> Rooting<Value, Label> {
   ranking.choose(tree, midpoint.candidates(tree), alternatives)
+}
+
+// Roots the tree where its leaves' depths vary least. A score is their standard deviation, and the
+// alternatives are the best points on the other branches.
+pub fn at_even_depths<Value: Owned + Copy, Label: Owned + Copy>(
+  tree: Tree<Value, Label>,
+  alternatives: Size = default_alternatives,
+) -> Rooting<Value, Label> {
+  ranking.choose(tree, even_depths.candidates(tree), alternatives)
 }
 
 pub data BadPosition { position: Position }

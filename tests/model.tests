@@ -79,3 +79,34 @@ pub fn largest(numbers: [F64]) -> F64 {
 pub fn Graph.longest_path(self) -> F64 {
   largest(@leaves().map(leaf => largest(@leaf_depths(:at_node(leaf)))))
 }
+
+pub fn standard_deviation(numbers: [F64]) -> F64 {
+  var total = 0.0, squares = 0.0
+  for number in numbers { total += number }
+  for number in numbers { squares += (number - total / F64(numbers.size)).powi(2) }
+  (squares / F64(numbers.size)).sqrt()
+}
+
+// The lowest deviation of leaf depths anywhere on a link, found by narrowing in on it. The variance
+// is a parabola along the link, so it has one low point.
+pub fn Graph.least_deviation_on(self, number: Int) -> F64 {
+  length = @links[number].length
+  at_start = @leaf_depths(:on_branch(number, 0.0))
+  at_end = @leaf_depths(:on_branch(number, length))
+  var low = 0.0, high = 1.0
+  for _ in 0..70 {
+    third = (high - low) / 3.0
+    if deviation_between(at_start, at_end, low + third)
+        < deviation_between(at_start, at_end, high - third) {
+      high -= third
+    } else {
+      low += third
+    }
+  }
+
+  deviation_between(at_start, at_end, low)
+}
+
+fn deviation_between(start: [F64], end: [F64], share: F64) -> F64 {
+  standard_deviation(List.filled_by(start.size, i => start[i] + (end[i] - start[i]) * share))
+}
