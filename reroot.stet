@@ -4,6 +4,7 @@ pub module
 
 import ./src/even_depths
 import ./src/midpoint
+import ./src/outsiders
 import ./src/ranking
 import ./src/rooted
 import ./src/tree as unrooted
@@ -21,6 +22,9 @@ pub type RootedBranch<Label: Owned> = rooted.RootedBranch<Label>
 pub type Candidate = ranking.Candidate
 pub type Rooting<Value: Owned, Label: Owned> = ranking.Rooting<Value, Label>
 
+pub type OutsiderError = outsiders.OutsiderError
+pub type Intrusion = outsiders.Intrusion
+
 // How many runners-up are returned, unless you ask for another number.
 pub const default_alternatives = 3
 
@@ -31,6 +35,18 @@ pub fn at_midpoint<Value: Owned + Copy, Label: Owned + Copy>(
   alternatives: Size = default_alternatives,
 ) -> Rooting<Value, Label> {
   ranking.choose(tree, midpoint.candidates(tree), alternatives)
+}
+
+// Roots the tree at the middle of the branch that divides the named leaves from the rest. A name
+// stands for every leaf that has it. A score is how many leaves are on the wrong side of a root, so
+// the chosen one's is 0.
+pub fn beside_outsiders<Value: Owned + Copy, Label: Owned + Copy>(
+  tree: Tree<Value, Label>,
+  names: [Text],
+  name_of: fn(Value) -> Text,
+  alternatives: Size = default_alternatives,
+) -> Rooting<Value, Label> fails OutsiderError {
+  ranking.choose(tree, outsiders.candidates(tree, names, name_of), alternatives)
 }
 
 // Roots the tree where its leaves' depths vary least. A score is their standard deviation, and the

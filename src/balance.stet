@@ -2,17 +2,13 @@
 import ./ranking { Candidate }
 import ./rooted { Position }
 import ./sides { Sides, Summary, summarize }
-import ./tree { Tree }
+import ./tree { Tree, rounding_slack }
 
 // A summary whose score is lowest where the two sides' depths are equal, and grows from there.
 pub trait Balanced {
   depth(self) -> F64
   score(self) -> F64
 }
-
-// A point this close to a node, as a share of the depths that placed it, is taken to be the node.
-// Otherwise paths of 0.1 + 0.2 and 0.3 would have their middle on a sliver made by rounding.
-const rounding_slack = 1e-12
 
 // Returns the best root on each branch, or both ends of a branch that's too short to tell them
 // apart. `empty` summarizes no leaves, and `leaf` one at depth 0.

@@ -1,6 +1,10 @@
 // An unrooted tree with branch lengths, and the user's data on its nodes and branches.
 import ./walk { Branch, ShapeError, Walk, walk_from }
 
+// A point this close to a node, as a share of the lengths that placed it, is taken to be the node.
+// Otherwise paths of 0.1 + 0.2 and 0.3 would have their middle on a sliver made by rounding.
+pub const rounding_slack = 1e-12
+
 // Nodes and branches are numbered by their places in these lists. A leaf is a node with one branch.
 pub type Tree<Value: Owned, Label: Owned> {
   pub readonly nodes: List<Value>,
