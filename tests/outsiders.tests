@@ -1,5 +1,7 @@
-import reroot { Candidate, Intrusion, Rooting }
-import ./samples { Sample, quartet, tree_of, written }
+import reroot { Candidate, Intrusion, Position, Rooting }
+import ./model { Graph, graph_of, graph_of_rooted }
+import ./rules { expect_sound_rooting }
+import ./samples { Recipe, Sample, quartet, random_recipe, tree_of, written }
 
 fn beside(tree: Sample, names: [Text]) -> Rooting<Text, Int> {
   reroot.beside_outsiders(tree, names, name => name)
@@ -69,4 +71,110 @@ test "the names have to be those of some leaves, but not all" {
   expect refusal(quartet(), []) == "no outsiders were named"
   expect refusal(quartet(), ["a", "b", "c", "d"]) == "every leaf was named as an outsider"
   expect refusal(quartet(), ["a", "B", "x", "B"]) == "no leaf is named B or x"
+}
+
+fn misplaced(sides: [List<Int>; 2], outsiders: [Int]) -> Int {
+  wrong_if_first =
+    sides[0].count(leaf => not outsiders.has(leaf)) + sides[1].count(leaf => outsiders.has(leaf))
+  min(wrong_if_first, sides[0].size + sides[1].size - wrong_if_first)
+}
+
+// For each set of leaves behind a branch that has all of the outsiders, the others in it.
+fn possible_intruders(graph: Graph, outsiders: [Int]) -> List<List<Int>> {
+  var found = List<List<Int>>()
+  for number in 0..graph.links.size {
+    for side in graph.divided_by(number) {
+      if outsiders.all(leaf => side.has(leaf)) {
+        found.push(side.filter(leaf => not outsiders.has(leaf)))
+      }
+    }
+  }
+
+  found
+}
+
+// Checks that the root has two children, and is halfway along all the branches that divide the
+// leaves as it does. Returns that division.
+fn division_at(tree: Sample, position: Position) -> [List<Int>; 2] {
+  rooted = reroot.at(tree, position)
+  graph = graph_of_rooted(rooted)
+  expect rooted.nodes[rooted.root].below.size == 2
+  division = graph.divided_by(rooted.nodes[rooted.root].below[0])
+  depths = graph.distances(rooted.root)
+  var total = 0.0, farthest = 0.0
+  for number, branch in rooted.branches {
+    if graph.divided_by(number) != division { continue }
+    total += branch.length
+    farthest = max(farthest, depths[branch.child])
+  }
+
+  expect (farthest - total / 2.0).abs() <= total * 1e-13
+  division
+}
+
+fn expect_outsiders(tree: Sample, outsiders: [Int]) {
+  graph = graph_of(tree)
+  possible = possible_intruders(graph, outsiders)
+  rooting = reroot.beside_outsiders(
+    tree,
+    names_of(outsiders),
+    name => name,
+    alternatives: 99,
+  ) catch :intruders(intrusion) {
+    expect not intrusion.leaves.is_empty() and possible.has(intrusion.leaves)
+    expect possible.all(others => others.size >= intrusion.leaves.size)
+    expect intrusion.names == names_of(intrusion.leaves)
+    expect beside(tree, names_of(outsiders) + intrusion.names).chosen.position == intrusion.position
+    return
+  }
+
+  expect_sound_rooting(tree, rooting)
+  expect division_at(tree, rooting.chosen.position).has(copy outsiders)
+
+  // Each way to divide the leaves is offered once, with its true score.
+  var offered = List<[List<Int>; 2]>()
+  for candidate in [rooting.chosen] + rooting.alternatives {
+    division = division_at(tree, candidate.position)
+    expect candidate.score == F64(misplaced(division, outsiders)) and not offered.has(division)
+    offered.push(division)
+  }
+
+  for number in 0..graph.links.size { expect offered.has(graph.divided_by(number)) }
+}
+
+fn names_of(leaves: [Int]) -> List<Text> { leaves.map(leaf => "{leaf}") }
+
+// Tries the leaves behind each branch, which have to be accepted, and a group that `mask` picks.
+fn expect_groups(tree: Sample, mask: Int) {
+  graph = graph_of(tree)
+  for number in 0..graph.links.size {
+    expect_outsiders(tree, graph.divided_by(number)[(mask + number) % 2])
+  }
+
+  picked = graph.leaves().filter(leaf => ((mask >> leaf) & 1) == 1)
+  if 0 < picked.size < graph.leaves().size { expect_outsiders(tree, picked) }
+}
+
+test "outsiders and intruders agree with cutting every branch" (recipe: Recipe, mask: u16) {
+  expect_groups(recipe.tree(), mask)
+}
+
+test "outsiders are placed at any scale" {
+  unit = each(1.0, 0.1, 1e-300, 1e305)
+  for seed in 0..40 {
+    expect_groups(random_recipe(u32(seed)).tree(unit), seed * 7919)
+  }
+}
+
+test "every group of outsiders in some small trees" {
+  for seed in 0..30 {
+    tree = random_recipe(u32(seed)).tree()
+    leaves = graph_of(tree).leaves()
+    for mask in 1..(1 << leaves.size) - 1 {
+      expect_outsiders(
+        tree,
+        leaves.filter(leaf => ((mask >> leaves.count(other => other < leaf)) & 1) == 1),
+      )
+    }
+  }
 }
