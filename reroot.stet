@@ -42,7 +42,7 @@ pub fn at_midpoint<Value: Owned + Copy, Label: Owned + Copy>(
 // the chosen one's is 0.
 pub fn beside_outsiders<Value: Owned + Copy, Label: Owned + Copy>(
   tree: Tree<Value, Label>,
-  names: [Text],
+  names: [Str],
   name_of: fn(Value) -> Text,
   alternatives: Size = default_alternatives,
 ) -> Rooting<Value, Label> fails OutsiderError {

@@ -47,7 +47,7 @@ Tally is Summary {
 // Returns the middle of each stretch, or fails unless one of them has a score of 0.
 pub fn candidates<Value: Owned, Label: Owned>(
   tree: Tree<Value, Label>,
-  names: [Text],
+  names: [Str],
   name_of: fn(Value) -> Text,
 ) -> List<Candidate> {
   is_outsider = find_outsiders(tree, names, name_of)
@@ -82,7 +82,7 @@ pub fn candidates<Value: Owned, Label: Owned>(
 // Says of each node whether it's a leaf with one of the names. There are leaves of both kinds.
 fn find_outsiders<Value: Owned, Label: Owned>(
   tree: Tree<Value, Label>,
-  names: [Text],
+  names: [Str],
   name_of: fn(Value) -> Text,
 ) -> List<Bool> {
   if names.is_empty() { fail OutsiderError.no_outsiders }
@@ -95,8 +95,8 @@ fn find_outsiders<Value: Owned, Label: Owned>(
     if is_outsider[node] { found.add(name) } else { has_insider = true }
   }
 
-  unknown = wanted.filter(name => not found.has(name))
-  if not unknown.is_empty() { fail OutsiderError.unknown_names(unknown.keys()) }
+  unknown = wanted.filter(name => not found.has(name)).map(name => Text(name))
+  if not unknown.is_empty() { fail OutsiderError.unknown_names(unknown) }
   if not has_insider { fail OutsiderError.only_outsiders }
   is_outsider
 }

@@ -3,7 +3,7 @@ import ./model { Graph, graph_of, graph_of_rooted }
 import ./rules { expect_sound_rooting }
 import ./samples { Recipe, Sample, quartet, random_recipe, tree_of, written }
 
-fn beside(tree: Sample, names: [Text]) -> Rooting<Text, Int> {
+fn beside(tree: Sample, names: [Str]) -> Rooting<Text, Int> {
   reroot.beside_outsiders(tree, names, name => name)
 }
 
@@ -62,7 +62,7 @@ test "outsiders that meet the rest at a node, with no branch between, are refuse
   expect refusal(star, ["a", "b"]) == "no branch divides the outsiders from the rest, because of d"
 }
 
-fn refusal(tree: Sample, names: [Text]) -> Text {
+fn refusal(tree: Sample, names: [Str]) -> Text {
   _ = beside(tree, names) catch e { return "{e}" }
   "none"
 }
