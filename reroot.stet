@@ -7,6 +7,7 @@ import ./src/midpoint
 import ./src/outsiders
 import ./src/ranking
 import ./src/rooted
+import ./src/rules { is_rehung }
 import ./src/tree as unrooted
 import ./src/walk
 
@@ -34,6 +35,8 @@ pub fn at_midpoint<Value: Owned + Copy, Label: Owned + Copy>(
   tree: Tree<Value, Label>,
   alternatives: Size = default_alternatives,
 ) -> Rooting<Value, Label> {
+  claim is_rehung(tree, result.chosen.position, result.tree)
+
   ranking.choose(tree, midpoint.candidates(tree), alternatives)
 }
 
@@ -46,6 +49,8 @@ pub fn beside_outsiders<Value: Owned + Copy, Label: Owned + Copy>(
   name_of: fn(Value) -> Text,
   alternatives: Size = default_alternatives,
 ) -> Rooting<Value, Label> fails OutsiderError {
+  claim if succeeds { is_rehung(tree, result.chosen.position, result.tree) }
+
   ranking.choose(tree, outsiders.candidates(tree, names, name_of), alternatives)
 }
 
@@ -55,6 +60,8 @@ pub fn at_even_depths<Value: Owned + Copy, Label: Owned + Copy>(
   tree: Tree<Value, Label>,
   alternatives: Size = default_alternatives,
 ) -> Rooting<Value, Label> {
+  claim is_rehung(tree, result.chosen.position, result.tree)
+
   ranking.choose(tree, even_depths.candidates(tree), alternatives)
 }
 
@@ -75,6 +82,8 @@ pub fn at<Value: Owned + Copy, Label: Owned + Copy>(
   tree: Tree<Value, Label>,
   position: Position,
 ) -> Rooted<Value, Label> fails BadPosition {
+  claim if succeeds { is_rehung(tree, position, result) }
+
   if not rooted.can_root_at(tree, position) { fail BadPosition { position } }
   rooted.rehang(tree, position)
 }

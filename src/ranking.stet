@@ -1,5 +1,6 @@
 // Picks the root and its runners-up from a list of scored positions.
 import ./rooted { Position, Rooted, rehang }
+import ./rules { is_rehung }
 import ./tree { Tree }
 
 // A possible root. A lower score is better, and each way of rooting says what its score measures.
@@ -19,6 +20,8 @@ pub fn choose<Value: Owned + Copy, Label: Owned + Copy>(
   alternatives: Size,
 ) -> Rooting<Value, Label> {
   require not candidates.is_empty()
+
+  claim is_rehung(tree, result.chosen.position, result.tree)
 
   var ranked = best_distinct(candidates, alternatives + 1)
   chosen = ranked.remove(0)

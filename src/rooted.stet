@@ -2,6 +2,7 @@
 //
 // A branch keeps its number, length and label, and only its direction is worked out. So no label
 // is ever handed from one node to another, which is how rerooting usually misplaces them.
+import ./rules { hangs_from_root, is_rehung, joins, lists_children }
 import ./tree { Tree }
 import ./walk { Branch, walk_from }
 
@@ -68,6 +69,8 @@ pub fn rehang<Value: Owned + Copy, Label: Owned + Copy>(
 ) -> Rooted<Value, Label> {
   require can_root_at(tree, position)
 
+  claim is_rehung(tree, position, result)
+
   var values = tree.nodes.map(value => some(value)), branches = copy tree.branches
   var originals = List.filled_by(branches.size, number => number)
   root = match position {
@@ -112,6 +115,17 @@ fn hang_from<Value: Owned + Copy, Label: Owned + Copy>(
   branches: [Branch<Label>],
   originals: [Int],
 ) -> Rooted<Value, Label> {
+  claim result.root == root and hangs_from_root(result) and lists_children(result)
+  claim result.nodes.size == values.size and result.branches.size == branches.size
+  claim every number, value in values { identical(result.nodes[number].value, value) }
+  claim every number, branch in branches {
+    kept = result.branches[number]
+    joins(kept, branch.from, branch.to)
+      and identical(kept.length, branch.length)
+      and identical(kept.label, branch.label)
+      and originals.get(number) == kept.original
+  }
+
   walk = walk_from(root, values.size, branches) catch _ {
     panic("a Tree is connected and has no loop, even with a branch split")
   }

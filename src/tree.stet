@@ -38,6 +38,14 @@ TreeError is Shown {
 
 pub fn Tree.new(take nodes: List<Value>, take branches: List<Branch<Label>>) -> Tree<Value, Label>
     fails TreeError {
+  claim if succeeds {
+    identical(result.nodes, old nodes) and identical(result.branches, old branches)
+  }
+
+  claim if succeeds {
+    every branch in result.branches { branch.length >= 0.0 and branch.length.is_finite() }
+  }
+
   if branches.is_empty() { fail TreeError.no_branches }
   var total_length = 0.0
   for number, branch in branches {

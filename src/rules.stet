@@ -1,0 +1,102 @@
+// The terms that the claims are written in. They say what a rehung tree is, without saying how to
+// make one.
+import ./rooted { Position, Rooted, RootedBranch }
+import ./tree { Tree }
+import ./walk { Branch }
+
+// `rooted` is `tree`, hung from `position`.
+pub spec fn is_rehung<Value: Owned, Label: Owned>(
+  tree: Tree<Value, Label>,
+  position: Position,
+  rooted: Rooted<Value, Label>,
+) -> Bool {
+  keeps_nodes(tree, position, rooted)
+    and keeps_branches(tree, position, rooted)
+    and hangs_from_root(rooted)
+    and lists_children(rooted)
+}
+
+// Each node keeps its number and its value, and the only one that may be added is the root.
+pub spec fn keeps_nodes<Value: Owned, Label: Owned>(
+  tree: Tree<Value, Label>,
+  position: Position,
+  rooted: Rooted<Value, Label>,
+) -> Bool {
+  has_root = match position {
+    :at_node(node) => rooted.root == node and rooted.nodes.size == tree.nodes.size
+    :on_branch(_, _) => rooted.root == tree.nodes.size and rooted.nodes.size == tree.nodes.size + 1
+  }
+
+  has_root
+    and every number, value in tree.nodes { identical(rooted.nodes[number].value, some(value)) }
+}
+
+// Each branch joins the same nodes, with the same length and label. The exception is a split one,
+// whose two parts join its ends to the root, and both have its label.
+pub spec fn keeps_branches<Value: Owned, Label: Owned>(
+  tree: Tree<Value, Label>,
+  position: Position,
+  rooted: Rooted<Value, Label>,
+) -> Bool {
+  count = tree.branches.size
+  rooted.branches.size == (if position is :on_branch(_, _) { count + 1 } else { count })
+    and every number, branch in tree.branches {
+      kept = rooted.branches[number]
+      stands_for(kept, number, branch)
+        and if position is :on_branch(split, _) and split == number {
+          added = rooted.branches[count]
+          stands_for(added, number, branch)
+            and joins(kept, rooted.root, branch.from)
+            and joins(added, rooted.root, branch.to)
+        } else {
+          joins(kept, branch.from, branch.to) and identical(kept.length, branch.length)
+        }
+    }
+}
+
+spec fn stands_for<Label: Owned>(
+  turned: RootedBranch<Label>,
+  number: Int,
+  branch: Branch<Label>,
+) -> Bool {
+  turned.original == number and identical(turned.label, branch.label)
+}
+
+pub spec fn joins<Label: Owned>(branch: RootedBranch<Label>, one: Int, other: Int) -> Bool {
+  (branch.parent == one and branch.child == other)
+    or (branch.parent == other and branch.child == one)
+}
+
+// Every node but the root is the child of exactly one branch, whose parent is a level nearer to the
+// root. So going up from anywhere ends there.
+pub spec fn hangs_from_root<Value: Owned, Label: Owned>(rooted: Rooted<Value, Label>) -> Bool {
+  nodes = rooted.nodes
+  0 <= rooted.root < nodes.size
+    and (every number, node in nodes {
+      match node.above {
+        some(above) => number != rooted.root
+          and node.level > 0
+          and 0 <= above < rooted.branches.size
+          and rooted.branches[above].child == number
+        none => number == rooted.root and node.level == 0
+      }
+    })
+    and every number, branch in rooted.branches {
+      0 <= branch.parent < nodes.size
+        and 0 <= branch.child < nodes.size
+        and nodes[branch.child].above == number
+        and nodes[branch.child].level == nodes[branch.parent].level + 1
+    }
+}
+
+// A node's `below` has just the branches whose parent it is.
+pub spec fn lists_children<Value: Owned, Label: Owned>(rooted: Rooted<Value, Label>) -> Bool {
+  every parent, node in rooted.nodes {
+    (every number in node.below {
+      0 <= number < rooted.branches.size and rooted.branches[number].parent == parent
+    })
+      and every number, branch in rooted.branches {
+        if branch.parent == parent { node.below.has(number) }
+      }
+  }
+}
