@@ -39,19 +39,23 @@ pub spec fn keeps_branches<Value: Owned, Label: Owned>(
   rooted: Rooted<Value, Label>,
 ) -> Bool {
   count = tree.branches.size
-  rooted.branches.size == (if position is :on_branch(_, _) { count + 1 } else { count })
-    and every number, branch in tree.branches {
-      kept = rooted.branches[number]
-      stands_for(kept, number, branch)
-        and if position is :on_branch(split, _) and split == number {
-          added = rooted.branches[count]
-          stands_for(added, number, branch)
-            and joins(kept, rooted.root, branch.from)
-            and joins(added, rooted.root, branch.to)
-        } else {
-          joins(kept, branch.from, branch.to) and identical(kept.length, branch.length)
-        }
-    }
+  has_count = match position {
+    :at_node(_) => rooted.branches.size == count
+    :on_branch(split, _) => 0 <= split < count and rooted.branches.size == count + 1
+  }
+
+  has_count and every number, branch in tree.branches {
+    kept = rooted.branches[number]
+    stands_for(kept, number, branch)
+      and if position is :on_branch(split, _) and split == number {
+        added = rooted.branches[count]
+        stands_for(added, number, branch)
+          and joins(kept, rooted.root, branch.from)
+          and joins(added, rooted.root, branch.to)
+      } else {
+        joins(kept, branch.from, branch.to) and identical(kept.length, branch.length)
+      }
+  }
 }
 
 spec fn stands_for<Label: Owned>(
