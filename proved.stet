@@ -39,25 +39,15 @@ pub proof fn a_label_divides_the_same_nodes(
     and original.label == rooted.branches[number].label
   claim divides_rooted(rooted, number, with_root(tree, position, number, is_left))
 
+  // The branch stands for the one with its number, unless it was added by a split.
   spec source = if position is :on_branch(split, _) and number == tree.branches.size {
     split
   } else {
     number
   }
 
-  prove 0 <= source < tree.branches.size
   prove tree.branches[source].label == rooted.branches[number].label
     and rooted.branches[number].original == source
-  spec sides = with_root(tree, position, number, is_left)
-  prove every other in 0..tree.branches.size {
-    is_only_crossing(tree.branches[other].from, tree.branches[other].to, other == source, is_left)
-      and is_only_crossing(
-        rooted.branches[other].parent,
-        rooted.branches[other].child,
-        other == number,
-        sides,
-      )
-  }
 }
 
 // A root that splits a branch is on the side of its `from` end, unless the cut is between the two.

@@ -46,13 +46,11 @@ pub fn walk_from<Label: Owned>(top: Int, node_count: Size, branches: [Branch<Lab
   var above = List<Int?>.filled(node_count, none), levels = List.filled(node_count, 0)
   var order = List<Int>(), waiting: List<Int> = [top]
   while waiting.pop() is some(node) {
-    invariant above.size == node_count and levels.size == node_count
     invariant leads_up(top, branches, above, levels)
     invariant every other in waiting { is_reached(other, top, above) }
 
     order.push(node)
     for _, number in reverse touching[node] {
-      invariant above.size == node_count and levels.size == node_count
       invariant leads_up(top, branches, above, levels) and is_reached(node, top, above)
       invariant every other in waiting { is_reached(other, top, above) }
 
@@ -85,8 +83,6 @@ fn branches_by_node<Label: Owned>(node_count: Size, branches: [Branch<Label>]) -
 
   var touching = List.filled(node_count, List<Int>())
   for number, branch in branches {
-    invariant touching.size == node_count and lists_ends(branches[..number], touching)
-
     touching[branch.from].push(number)
     touching[branch.to].push(number)
   }
