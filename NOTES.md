@@ -14,3 +14,15 @@
 5. If no single branch divides the outsiders from the rest, I'm told which leaves intrude, and I get no tree that pretends otherwise.
 6. The alternatives are different roots, in order, and no better one was passed over.
 7. What isn't a tree with usable lengths is refused, and never repaired behind my back.
+
+## Other rules that a user would notice
+- A tree needs at least one branch, and its lengths may add up to at most half of the largest float.
+- A midpoint or most even point that's within 1e-12 of an inner node, relative to the depths around it, is put on that node, so rounding doesn't split off a sliver.
+- Ties between roots, and between equally small sets of intruders, are settled by how the nodes and branches are numbered, so the same input always gives the same answer.
+- A root beside outsiders always has exactly two children, even if that means splitting a branch of length 0.
+- For outsiders, branches that are joined end to end by nodes with two branches count as one, and the root is at the middle of them all.
+- Outsiders that are some of the branches at one node, with no branch of their own to the rest, are refused like any others that no branch divides. The node isn't pulled apart.
+- Only leaves can be outsiders, and a name stands for every leaf that has it. Naming no leaf, or all of them, is refused.
+- `at` refuses a leaf as the root. Given a position on a branch, it always splits that branch, even at one of its ends.
+- A split may be moved by one rounding of the branch's length, so that the parts add up exactly.
+- A label is never changed, even if its branch now points the other way. A label with a direction can be flipped by comparing `parent` with the original's `from`.
