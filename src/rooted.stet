@@ -2,7 +2,7 @@
 //
 // A branch keeps its number, length and label, and only its direction is worked out. So no label
 // is ever handed from one node to another, which is how rerooting usually misplaces them.
-import ./rules { hangs_from_root, is_rehung, joins, lists_children }
+import ./rules { hangs_from_root, is_rehung, joins, lists_children, shares_length }
 import ./tree { Tree }
 import ./walk { Branch, walk_from }
 
@@ -95,6 +95,9 @@ fn split<Label: Owned + Copy>(
   distance: F64,
   middle: Int,
 ) {
+  proved require 0 <= number < branches.size
+  proved require 0.0 <= distance <= branches[number].length and branches[number].length.is_finite()
+
   whole = branches[number]
   (near, far) = split_length(whole.length, distance)
   branches[number] = Branch { ..whole, to: middle, length: near }
@@ -105,6 +108,11 @@ fn split<Label: Owned + Copy>(
 // wouldn't do, since that subtraction may round. But it can only round if `far` is at least half of
 // `length`, and then subtracting `far` is exact (Sterbenz's lemma).
 fn split_length(length: F64, distance: F64) -> (F64, F64) {
+  proved require 0.0 <= distance <= length and length.is_finite()
+
+  claim shares_length(length, distance, result.0, result.1)
+  tested claim result.0 + result.1 == length
+
   far = length - distance
   (length - far, far)
 }

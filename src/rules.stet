@@ -16,7 +16,8 @@ pub spec fn is_rehung<Value: Owned, Label: Owned>(
     and lists_children(rooted)
 }
 
-// Each node keeps its number and its value, and the only one that may be added is the root.
+// Each node keeps its number and its value. The only one that may be added is the root, which then
+// has no value.
 pub spec fn keeps_nodes<Value: Owned, Label: Owned>(
   tree: Tree<Value, Label>,
   position: Position,
@@ -24,7 +25,9 @@ pub spec fn keeps_nodes<Value: Owned, Label: Owned>(
 ) -> Bool {
   has_root = match position {
     :at_node(node) => rooted.root == node and rooted.nodes.size == tree.nodes.size
-    :on_branch(_, _) => rooted.root == tree.nodes.size and rooted.nodes.size == tree.nodes.size + 1
+    :on_branch(_, _) => rooted.root == tree.nodes.size
+      and rooted.nodes.size == tree.nodes.size + 1
+      and rooted.nodes[rooted.root].value is none
   }
 
   has_root
@@ -32,7 +35,7 @@ pub spec fn keeps_nodes<Value: Owned, Label: Owned>(
 }
 
 // Each branch joins the same nodes, with the same length and label. The exception is a split one,
-// whose two parts join its ends to the root, and both have its label.
+// whose two parts join its ends to the root, share its length, and both have its label.
 pub spec fn keeps_branches<Value: Owned, Label: Owned>(
   tree: Tree<Value, Label>,
   position: Position,
@@ -47,15 +50,32 @@ pub spec fn keeps_branches<Value: Owned, Label: Owned>(
   has_count and every number, branch in tree.branches {
     kept = rooted.branches[number]
     stands_for(kept, number, branch)
-      and if position is :on_branch(split, _) and split == number {
+      and if position is :on_branch(split, distance) and split == number {
         added = rooted.branches[count]
         stands_for(added, number, branch)
           and joins(kept, rooted.root, branch.from)
           and joins(added, rooted.root, branch.to)
+          and shares_length(branch.length, distance, kept.length, added.length)
       } else {
         joins(kept, branch.from, branch.to) and identical(kept.length, branch.length)
       }
   }
+}
+
+// `near` and `far` are the parts of a branch that's split at `distance`. Neither is negative, `far`
+// is what the distance leaves of the length, and `near` is what `far` leaves. So apart from
+// rounding, they add up to the length, and `near` is the distance.
+// - The prover only follows rounding in numbers between 1e-60 and 1e60.
+// - That the sum has no rounding at all is only tested.
+pub spec fn shares_length(length: F64, distance: F64, near: F64, far: F64) -> Bool {
+  rounding = length * 1e-15 + 1e-60
+  0.0 <= near <= length
+    and 0.0 <= far <= length
+    and far == length - distance
+    and near == length - far
+    and if length <= 1e59 {
+      (near + far - length).abs() <= rounding and (near - distance).abs() <= rounding
+    }
 }
 
 spec fn stands_for<Label: Owned>(

@@ -10,8 +10,9 @@ pub type Tree<Value: Owned, Label: Owned> {
   pub readonly nodes: List<Value>,
   pub readonly branches: List<Branch<Label>>,
   // A walk from node 0, which is only an order to visit the nodes in, and says nothing of a root.
-  internal walk: Walk,
+  internal readonly walk: Walk,
 }
+  claim every branch in @branches { branch.length >= 0.0 and branch.length.is_finite() }
 
 // Why a list of nodes and branches isn't a tree that can be rooted. Each number is a branch's,
 // except in `not_connected`, where it's that of a node which can't be reached from node 0.
@@ -40,10 +41,6 @@ pub fn Tree.new(take nodes: List<Value>, take branches: List<Branch<Label>>) -> 
     fails TreeError {
   claim if succeeds {
     identical(result.nodes, old nodes) and identical(result.branches, old branches)
-  }
-
-  claim if succeeds {
-    every branch in result.branches { branch.length >= 0.0 and branch.length.is_finite() }
   }
 
   if branches.is_empty() { fail TreeError.no_branches }
