@@ -4,7 +4,7 @@
 // is ever handed from one node to another, which is how rerooting usually misplaces them.
 import ./rules { hangs_from_root, is_rehung, joins, lists_children, shares_length }
 import ./tree { Tree }
-import ./walk { Branch, walk_from }
+import ./walk { Branch, has_ends, walk_from }
 
 // A place for a root: a node that isn't a leaf, or a branch and a distance from its `from` end.
 pub type Position = at_node(Int) | on_branch(Int, F64)
@@ -123,6 +123,8 @@ fn hang_from<Value: Owned + Copy, Label: Owned + Copy>(
   branches: [Branch<Label>],
   originals: [Int],
 ) -> Rooted<Value, Label> {
+  proved require 0 <= root < values.size and has_ends(values.size, branches)
+
   claim result.root == root and hangs_from_root(result) and lists_children(result)
   claim result.nodes.size == values.size and result.branches.size == branches.size
   claim every number, value in values { identical(result.nodes[number].value, value) }

@@ -1,5 +1,5 @@
 // An unrooted tree with branch lengths, and the user's data on its nodes and branches.
-import ./walk { Branch, ShapeError, Walk, walk_from }
+import ./walk { Branch, ShapeError, Walk, is_walk, walk_from }
 
 // A point this close to a node, as a share of the lengths that placed it, is taken to be the node.
 // Otherwise paths of 0.1 + 0.2 and 0.3 would have their middle on a sliver made by rounding.
@@ -12,6 +12,7 @@ pub type Tree<Value: Owned, Label: Owned> {
   // A walk from node 0, which is only an order to visit the nodes in, and says nothing of a root.
   internal readonly walk: Walk,
 }
+  claim @branches.size > 0 and is_walk(0, @nodes.size, @branches, @walk)
   claim every branch in @branches { branch.length >= 0.0 and branch.length.is_finite() }
 
 // Why a list of nodes and branches isn't a tree that can be rooted. Each number is a branch's,
@@ -60,6 +61,7 @@ pub fn Tree.new(take nodes: List<Value>, take branches: List<Branch<Label>>) -> 
   // With this much room, no path's length can overflow, however its sum is rounded.
   if total_length > F64.max_value() / 2.0 { fail TreeError.too_long }
 
+  prove 0 <= branches[0].from < nodes.size
   walk = walk_from(0, nodes.size, branches) catch e {
     match e {
       :not_connected(node) => fail TreeError.not_connected(node)

@@ -20,39 +20,34 @@ pub data Walk {
   above: List<Int?>,
   // How many branches lie between the node and the top.
   levels: List<Int>,
+  // Where the node is in `order`.
+  places: ProofOnly<List<Int>>,
 }
 
 // The stack is a list, since a tree may be as deep as it is large.
 pub fn walk_from<Label: Owned>(top: Int, node_count: Size, branches: [Branch<Label>]) -> Walk {
-  require 0 <= top < node_count
+  proved require 0 <= top < node_count and has_ends(node_count, branches)
 
-  claim if succeeds {
-    result.touching.size == node_count and lists_ends(branches, result.touching)
-  }
-
-  claim if succeeds {
-    result.above.size == node_count
-      and result.levels.size == node_count
-      and leads_up(top, branches, result.above, result.levels)
-      and (every node in 0..node_count { is_reached(node, top, result.above) })
-      and every number, branch in branches {
-        0 <= branch.from < node_count
-          and 0 <= branch.to < node_count
-          and (result.above[branch.from] == number or result.above[branch.to] == number)
-      }
-  }
+  claim if succeeds { is_walk(top, node_count, branches, result) }
+  claim never panics
+  claim terminates
 
   touching = branches_by_node(node_count, branches)
   var above = List<Int?>.filled(node_count, none), levels = List.filled(node_count, 0)
   var order = List<Int>(), waiting: List<Int> = [top]
+  spec var places = List.filled(node_count, -1)
   while waiting.pop() is some(node) {
-    invariant leads_up(top, branches, above, levels)
-    invariant every other in waiting { is_reached(other, top, above) }
+    invariant above.size == node_count and leads_up(top, branches, above, levels)
+    invariant is_under_way(top, branches, above, order, places, waiting)
+    invariant every level in levels { level <= order.size }
+    decreases places.count(place => place < 0)
 
+    spec places[node] = order.size
     order.push(node)
     for _, number in reverse touching[node] {
-      invariant leads_up(top, branches, above, levels) and is_reached(node, top, above)
-      invariant every other in waiting { is_reached(other, top, above) }
+      invariant above.size == node_count and leads_up(top, branches, above, levels)
+      invariant is_under_way(top, branches, above, order, places, waiting)
+      invariant levels[node] < order.size and every level in levels { level <= order.size }
 
       next = branches[number].other_end(node)
       if next == top or above[next] is not none { continue }
@@ -72,17 +67,24 @@ pub fn walk_from<Label: Owned>(top: Int, node_count: Size, branches: [Branch<Lab
     }
   }
 
-  Walk { order, touching, above, levels }
+  Walk { order, touching, above, levels, places: proof_only(places) }
 }
 
 fn branches_by_node<Label: Owned>(node_count: Size, branches: [Branch<Label>]) -> List<List<Int>> {
+  proved require has_ends(node_count, branches)
+
   claim result.size == node_count and lists_ends(branches, result)
-  claim every branch in branches {
-    0 <= branch.from < node_count and 0 <= branch.to < node_count
+  claim if every branch in branches { branch.from != branch.to } {
+    every numbers in result { is_rising(numbers) }
   }
 
   var touching = List.filled(node_count, List<Int>())
   for number, branch in branches {
+    invariant touching.size == node_count and lists_ends(branches[..number], touching)
+    invariant if every other in branches { other.from != other.to } {
+      every numbers in touching { is_rising(numbers) }
+    }
+
     touching[branch.from].push(number)
     touching[branch.to].push(number)
   }
@@ -90,7 +92,80 @@ fn branches_by_node<Label: Owned>(node_count: Size, branches: [Branch<Label>]) -
   touching
 }
 
-spec fn touches<Label: Owned>(branches: [Branch<Label>], number: Int, node: Int) -> Bool {
+// Each branch ends at nodes that exist.
+pub spec fn has_ends<Label: Owned>(node_count: Int, branches: [Branch<Label>]) -> Bool {
+  every branch in branches {
+    0 <= branch.from < node_count and 0 <= branch.to < node_count
+  }
+}
+
+// The walk has reached every node from `top`, and has gone down every branch.
+pub spec fn is_walk<Label: Owned>(
+  top: Int,
+  node_count: Int,
+  branches: [Branch<Label>],
+  walk: Walk,
+) -> Bool {
+  has_ends(node_count, branches)
+    and walk.touching.size == node_count
+    and walk.above.size == node_count
+    and lists_ends(branches, walk.touching)
+    and (every numbers in walk.touching { is_rising(numbers) })
+    and leads_up(top, branches, walk.above, walk.levels)
+    and is_in_order(branches, walk.above, walk.order, walk.places)
+    and (every node in 0..node_count {
+      is_reached(node, top, walk.above) and walk.places[node] >= 0
+    })
+    and every number, branch in branches {
+      walk.above[branch.from] == number or walk.above[branch.to] == number
+    }
+}
+
+pub spec fn is_rising(numbers: [Int]) -> Bool {
+  every later in 0..numbers.size {
+    every earlier in 0..later { numbers[earlier] < numbers[later] }
+  }
+}
+
+// `places` says where each node is in `order`, or is negative if it isn't there yet. A node comes
+// after the one that it was reached from.
+pub spec fn is_in_order<Label: Owned>(
+  branches: [Branch<Label>],
+  above: [Int?],
+  order: [Int],
+  places: [Int],
+) -> Bool {
+  places.size == above.size
+    and (every place, node in order { 0 <= node < places.size and places[node] == place })
+    and (every node, place in places { place < 0 or (place < order.size and order[place] == node) })
+    and every node, place in places {
+      if above[node] is some(number) {
+        0 <= number < branches.size
+          and places.get(branches[number].other_end(node)) is some(earlier)
+          and earlier >= 0
+          and (place < 0 or earlier < place)
+      }
+    }
+}
+
+// Each node that has been reached is either in order or waiting, and only once.
+spec fn is_under_way<Label: Owned>(
+  top: Int,
+  branches: [Branch<Label>],
+  above: [Int?],
+  order: [Int],
+  places: [Int],
+  waiting: [Int],
+) -> Bool {
+  is_in_order(branches, above, order, places)
+    and waiting.all_distinct(node => node)
+    and (every node in waiting { is_reached(node, top, above) and places[node] < 0 })
+    and every node, place in places {
+      is_reached(node, top, above) == (place >= 0 or waiting.has(node))
+    }
+}
+
+pub spec fn touches<Label: Owned>(branches: [Branch<Label>], number: Int, node: Int) -> Bool {
   0 <= number < branches.size and (branches[number].from == node or branches[number].to == node)
 }
 
