@@ -4,7 +4,7 @@
 // is ever handed from one node to another, which is how rerooting usually misplaces them.
 import ./rules { hangs_from_root, is_rehung, joins, lists_children, shares_length }
 import ./tree { Tree }
-import ./walk { Branch, has_ends, walk_from }
+import ./walk { Branch, is_tree, stays_a_tree_when_split, walk_from }
 
 // A place for a root: a node that isn't a leaf, or a branch and a distance from its `from` end.
 pub type Position = at_node(Int) | on_branch(Int, F64)
@@ -80,6 +80,7 @@ pub fn rehang<Value: Owned + Copy, Label: Owned + Copy>(
       values.push(none)
       originals.push(number)
       split(edit branches, number, distance, added)
+      proof stays_a_tree_when_split(added, tree.branches, number, branches)
       added
     }
   }
@@ -123,7 +124,7 @@ fn hang_from<Value: Owned + Copy, Label: Owned + Copy>(
   branches: [Branch<Label>],
   originals: [Int],
 ) -> Rooted<Value, Label> {
-  proved require 0 <= root < values.size and has_ends(values.size, branches)
+  proved require 0 <= root < values.size and is_tree(values.size, branches)
 
   claim result.root == root and hangs_from_root(result) and lists_children(result)
   claim result.nodes.size == values.size and result.branches.size == branches.size
@@ -136,9 +137,7 @@ fn hang_from<Value: Owned + Copy, Label: Owned + Copy>(
       and originals.get(number) == kept.original
   }
 
-  walk = walk_from(root, values.size, branches) catch _ {
-    panic("a Tree is connected and has no loop, even with a branch split")
-  }
+  walk = walk_from(root, values.size, branches) catch _ { never }
 
   nodes = List.filled_by(values.size, node => RootedNode {
     value: values[node],

@@ -1,5 +1,5 @@
 // An unrooted tree with branch lengths, and the user's data on its nodes and branches.
-import ./walk { Branch, ShapeError, Walk, is_walk, walk_from }
+import ./walk { Branch, ShapeError, Walk, is_tree, is_walk, walk_from }
 
 // A point this close to a node, as a share of the lengths that placed it, is taken to be the node.
 // Otherwise paths of 0.1 + 0.2 and 0.3 would have their middle on a sliver made by rounding.
@@ -12,7 +12,8 @@ pub type Tree<Value: Owned, Label: Owned> {
   // A walk from node 0, which is only an order to visit the nodes in, and says nothing of a root.
   internal readonly walk: Walk,
 }
-  claim @branches.size > 0 and is_walk(0, @nodes.size, @branches, @walk)
+  claim @branches.size > 0 and is_tree(@nodes.size, @branches)
+  claim is_walk(0, @nodes.size, @branches, @walk)
   claim every branch in @branches { branch.length >= 0.0 and branch.length.is_finite() }
 
 // Why a list of nodes and branches isn't a tree that can be rooted. Each number is a branch's,
@@ -40,6 +41,9 @@ TreeError is Shown {
 
 pub fn Tree.new(take nodes: List<Value>, take branches: List<Branch<Label>>) -> Tree<Value, Label>
     fails TreeError {
+  // What can be rooted is accepted, just as it was given, and nothing else is.
+  claim succeeds
+    == (branches.size > 0 and is_tree(nodes.size, branches) and has_usable_lengths(branches))
   claim if succeeds {
     identical(result.nodes, old nodes) and identical(result.branches, old branches)
   }
@@ -47,6 +51,8 @@ pub fn Tree.new(take nodes: List<Value>, take branches: List<Branch<Label>>) -> 
   if branches.is_empty() { fail TreeError.no_branches }
   var total_length = 0.0
   for number, branch in branches {
+    invariant identical(total_length, length_of(branches, number))
+
     if not (0 <= branch.from < nodes.size and 0 <= branch.to < nodes.size) {
       fail TreeError.unknown_end(number)
     }
@@ -70,6 +76,18 @@ pub fn Tree.new(take nodes: List<Value>, take branches: List<Branch<Label>>) -> 
   }
 
   Tree { nodes, branches, walk }
+}
+
+spec fn has_usable_lengths<Label: Owned>(branches: [Branch<Label>]) -> Bool {
+  (every branch in branches { branch.length >= 0.0 and branch.length.is_finite() })
+    and not (length_of(branches, branches.size) > F64.max_value() / 2.0)
+}
+
+// The total length of the first `count` branches.
+spec fn length_of<Label: Owned>(branches: [Branch<Label>], count: Int) -> F64 {
+  require 0 <= count <= branches.size
+
+  if count == 0 { 0.0 } else { length_of(branches, count - 1) + branches[count - 1].length }
 }
 
 pub fn Tree.is_leaf(self, node: Int) -> Bool {

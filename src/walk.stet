@@ -1,5 +1,6 @@
 // Walks a list of branches outward from one node. This checks that they form a tree, and finds
 // which way each one points when the tree hangs from that node.
+part proofs/walk
 
 // Joins the nodes numbered `from` and `to`. Which end is which makes no difference to the tree.
 pub data Branch<Label: Owned> { from: Int, to: Int, length: F64, label: Label }
@@ -28,6 +29,7 @@ pub data Walk {
 pub fn walk_from<Label: Owned>(top: Int, node_count: Size, branches: [Branch<Label>]) -> Walk {
   proved require 0 <= top < node_count and has_ends(node_count, branches)
 
+  claim succeeds == is_tree(node_count, branches)
   claim if succeeds { is_walk(top, node_count, branches, result) }
   claim never panics
   claim terminates
@@ -40,14 +42,22 @@ pub fn walk_from<Label: Owned>(top: Int, node_count: Size, branches: [Branch<Lab
     invariant above.size == node_count and leads_up(top, branches, above, levels)
     invariant is_under_way(top, branches, above, order, places, waiting)
     invariant every level in levels { level <= order.size }
+    invariant every branch in branches { is_followed(branch, top, above, places) }
     decreases places.count(place => place < 0)
 
     spec places[node] = order.size
     order.push(node)
-    for _, number in reverse touching[node] {
+    for index, number in reverse touching[node] {
       invariant above.size == node_count and leads_up(top, branches, above, levels)
       invariant is_under_way(top, branches, above, order, places, waiting)
       invariant levels[node] < order.size and every level in levels { level <= order.size }
+      invariant every branch in branches {
+        branch.from == node or branch.to == node or is_followed(branch, top, above, places)
+      }
+
+      invariant every other in touching[node][index..] {
+        is_reached(branches[other].other_end(node), top, above)
+      }
 
       next = branches[number].other_end(node)
       if next == top or above[next] is not none { continue }
@@ -57,10 +67,12 @@ pub fn walk_from<Label: Owned>(top: Int, node_count: Size, branches: [Branch<Lab
     }
   }
 
+  proof reaches_all_if_connected(top, branches, above, places)
   for node in 0..node_count {
     if node != top and above[node] is none { fail ShapeError.not_connected(node) }
   }
 
+  proof reaching_all_makes_a_tree(top, branches, above, levels)
   for number, branch in branches {
     if above[branch.from] != number and above[branch.to] != number {
       fail ShapeError.closes_loop(number)
@@ -97,6 +109,28 @@ pub spec fn has_ends<Label: Owned>(node_count: Int, branches: [Branch<Label>]) -
   every branch in branches {
     0 <= branch.from < node_count and 0 <= branch.to < node_count
   }
+}
+
+// The branches join all the nodes, and there are only just enough of them, so they have no loop.
+pub spec fn is_tree<Label: Owned>(node_count: Int, branches: [Branch<Label>]) -> Bool {
+  has_ends(node_count, branches)
+    and is_connected(node_count, branches)
+    and branches.size == node_count - 1
+}
+
+// However the nodes are put on two sides, a branch runs between the sides, or one of them is empty.
+pub spec fn is_connected<Label: Owned>(node_count: Int, branches: [Branch<Label>]) -> Bool {
+  opaque
+
+  every is_left: List<Bool> {
+    if is_left.size == node_count and has_no_crossing(branches, is_left) {
+      every side in is_left { side == is_left[0] }
+    }
+  }
+}
+
+pub spec fn has_no_crossing<Label: Owned>(branches: [Branch<Label>], is_left: [Bool]) -> Bool {
+  every branch in branches { is_left.get(branch.from) == is_left.get(branch.to) }
 }
 
 // The walk has reached every node from `top`, and has gone down every branch.

@@ -34,13 +34,50 @@ test "a loop is refused, however short" {
   expect tree_of("a b", [(0, 1, 1.0), (1, 1, 1.0)]) fails :closes_loop(1)
 }
 
+fn refusal(names: Str, links: [(Int, Int, F64)]) -> Text {
+  _ = tree_of(names, links) catch e { return "{e}" }
+  "none"
+}
+
 test "a refusal says what's wrong, and where" {
-  message = {
-    _ = tree_of("a b", [(0, 1, -1.0)])
-    ""
-  } catch e {
-    "{e}"
+  expect refusal("a b", [(0, 1, -1.0)]) == "the length of branch 0 is negative or isn't finite"
+  expect refusal("a", []) == "a tree needs at least one branch"
+  expect refusal("a b", [(0, 1, 1.0), (1, 2, 1.0)]) == "branch 1 ends at a node that doesn't exist"
+  expect refusal("a b", [(0, 1, 1e308)])
+    == "the lengths add up to more than half of the largest float"
+  expect refusal("a b c", [(0, 1, 1.0)]) == "node 2 isn't connected to node 0"
+  expect refusal("a b", [(0, 1, 1.0), (1, 1, 1.0)]) == "branch 1 closes a loop"
+}
+
+fn are_joined(links: [(Int, Int, F64)], start: Int, end: Int) -> Bool {
+  var found = Set.of([start])
+  for _ in links {
+    for (from, to, _) in links {
+      if found.has(from) or found.has(to) { found.extend([from, to]) }
+    }
   }
 
-  expect message == "the length of branch 0 is negative or isn't finite"
+  found.has(end)
+}
+
+// Each digit of `code`, in base 16, gives the two ends of a branch.
+test "every way to put up to four branches on four nodes is accepted or rightly blamed" {
+  count = each(1..=4)
+  for code in 0..1 << (4 * count) {
+    links = List.filled_by(count, i => ((code >> (4 * i)) & 3, (code >> (4 * i + 2)) & 3, 1.0))
+    _ = tree_of("a b c d", links) catch e {
+      match e {
+        :not_connected(node) => expect 0 <= node < 4 and not are_joined(links, 0, node)
+        :closes_loop(number) => {
+          (from, to, _) = links[number]
+          expect are_joined(links[..number] + links[number + 1..], from, to)
+        }
+        else => panic("{e}")
+      }
+
+      continue
+    }
+
+    expect count == 3 and [1, 2, 3].all(node => are_joined(links, 0, node))
+  }
 }
