@@ -2,9 +2,13 @@
 //
 // A branch keeps its number, length and label, and only its direction is worked out. So no label
 // is ever handed from one node to another, which is how rerooting usually misplaces them.
-import ./rules { hangs_from_root, is_rehung, joins, lists_children, shares_length }
+import ./rules {
+  hangs_from_root, is_rehung, joins, lists_children, lists_parents_first, shares_length,
+}
 import ./tree { Tree }
-import ./walk { Branch, is_tree, stays_a_tree_when_split, walk_from }
+import ./walk {
+  Branch, degree, has_a_branch, is_tree, only_one_is_dropped, stays_a_tree_when_split, walk_from,
+}
 
 // A place for a root: a node that isn't a leaf, or a branch and a distance from its `from` end.
 pub type Position = at_node(Int) | on_branch(Int, F64)
@@ -74,7 +78,10 @@ pub fn rehang<Value: Owned + Copy, Label: Owned + Copy>(
   var values = tree.nodes.map(value => some(value)), branches = copy tree.branches
   var originals = List.filled_by(branches.size, number => number)
   root = match position {
-    :at_node(node) => node
+    :at_node(node) => {
+      proof has_a_branch(tree.nodes.size, tree.branches, node)
+      node
+    }
     :on_branch(number, distance) => {
       added = values.size
       values.push(none)
@@ -98,6 +105,10 @@ fn split<Label: Owned + Copy>(
 ) {
   proved require 0 <= number < branches.size
   proved require 0.0 <= distance <= branches[number].length and branches[number].length.is_finite()
+
+  claim every node in 0..middle + 1 {
+    degree(branches, node) == degree(old branches, node) + if node == middle { 2 } else { 0 }
+  }
 
   whole = branches[number]
   (near, far) = split_length(whole.length, distance)
@@ -127,6 +138,11 @@ fn hang_from<Value: Owned + Copy, Label: Owned + Copy>(
   proved require 0 <= root < values.size and is_tree(values.size, branches)
 
   claim result.root == root and hangs_from_root(result) and lists_children(result)
+  claim lists_parents_first(result)
+  claim every number, node in result.nodes {
+    node.below.size == degree(branches, number) - if number == root { 0 } else { 1 }
+  }
+
   claim result.nodes.size == values.size and result.branches.size == branches.size
   claim every number, value in values { identical(result.nodes[number].value, value) }
   claim every number, branch in branches {
@@ -138,6 +154,13 @@ fn hang_from<Value: Owned + Copy, Label: Owned + Copy>(
   }
 
   walk = walk_from(root, values.size, branches) catch _ { never }
+
+  prove every node, numbers in walk.touching {
+    numbers.filter(number => walk.above[node] != number).size
+      == numbers.size - if node == root { 0 } else { 1 }
+  } by {
+    only_one_is_dropped(numbers, walk.above[node])
+  }
 
   nodes = List.filled_by(values.size, node => RootedNode {
     value: values[node],

@@ -2,7 +2,7 @@
 // make one.
 import ./rooted { Position, Rooted, RootedBranch }
 import ./tree { Tree }
-import ./walk { Branch }
+import ./walk { Branch, degree, is_rising }
 
 // `rooted` is `tree`, hung from `position`.
 pub spec fn is_rehung<Value: Owned, Label: Owned>(
@@ -14,6 +14,25 @@ pub spec fn is_rehung<Value: Owned, Label: Owned>(
     and keeps_branches(tree, position, rooted)
     and hangs_from_root(rooted)
     and lists_children(rooted)
+    and keeps_leaves(tree, position, rooted)
+    and lists_parents_first(rooted)
+}
+
+// The nodes with nothing below them are just the original leaves. The root isn't one, and has two
+// children if it was added.
+pub spec fn keeps_leaves<Value: Owned, Label: Owned>(
+  tree: Tree<Value, Label>,
+  position: Position,
+  rooted: Rooted<Value, Label>,
+) -> Bool {
+  rooted.nodes.get(rooted.root) is some(root)
+    and match position {
+      :at_node(node) => root.below.size >= 2 and root.below.size == degree(tree.branches, node)
+      :on_branch(_, _) => root.below.size == 2
+    }
+    and every number, node in rooted.nodes {
+      node.below.is_empty() == (degree(tree.branches, number) == 1)
+    }
 }
 
 // Each node keeps its number and its value. The only one that may be added is the root, which then
@@ -113,14 +132,31 @@ pub spec fn hangs_from_root<Value: Owned, Label: Owned>(rooted: Rooted<Value, La
     }
 }
 
-// A node's `below` has just the branches whose parent it is.
+// A node's `below` has just the branches whose parent it is, once each and in order.
 pub spec fn lists_children<Value: Owned, Label: Owned>(rooted: Rooted<Value, Label>) -> Bool {
   every parent, node in rooted.nodes {
-    (every number in node.below {
-      0 <= number < rooted.branches.size and rooted.branches[number].parent == parent
-    })
+    is_rising(node.below)
+      and (every number in node.below {
+        0 <= number < rooted.branches.size and rooted.branches[number].parent == parent
+      })
       and every number, branch in rooted.branches {
         if branch.parent == parent { node.below.has(number) }
       }
   }
+}
+
+// `preorder` has each node once, and after its parent. That nothing else comes between a node and
+// those below it is only tested.
+pub spec fn lists_parents_first<Value: Owned, Label: Owned>(rooted: Rooted<Value, Label>) -> Bool {
+  order = rooted.preorder
+  order.all_distinct(node => node)
+    and (every node in order { 0 <= node < rooted.nodes.size })
+    and (every node in 0..rooted.nodes.size { order.has(node) })
+    and every branch in rooted.branches {
+      every later in 0..order.size {
+        every earlier in 0..later {
+          not (order[earlier] == branch.child and order[later] == branch.parent)
+        }
+      }
+    }
 }

@@ -1,5 +1,5 @@
 // An unrooted tree with branch lengths, and the user's data on its nodes and branches.
-import ./walk { Branch, ShapeError, Walk, is_tree, is_walk, walk_from }
+import ./walk { Branch, ShapeError, Walk, degree, is_tree, is_walk, walk_from }
 
 // A point this close to a node, as a share of the lengths that placed it, is taken to be the node.
 // Otherwise paths of 0.1 + 0.2 and 0.3 would have their middle on a sliver made by rounding.
@@ -92,6 +92,8 @@ spec fn length_of<Label: Owned>(branches: [Branch<Label>], count: Int) -> F64 {
 
 pub fn Tree.is_leaf(self, node: Int) -> Bool {
   require 0 <= node < @nodes.size
+
+  claim result == (degree(@branches, node) == 1)
 
   @walk.touching[node].size == 1
 }

@@ -86,6 +86,7 @@ fn branches_by_node<Label: Owned>(node_count: Size, branches: [Branch<Label>]) -
   proved require has_ends(node_count, branches)
 
   claim result.size == node_count and lists_ends(branches, result)
+  claim every node, numbers in result { numbers.size == degree(branches, node) }
   claim if every branch in branches { branch.from != branch.to } {
     every numbers in result { is_rising(numbers) }
   }
@@ -93,6 +94,7 @@ fn branches_by_node<Label: Owned>(node_count: Size, branches: [Branch<Label>]) -
   var touching = List.filled(node_count, List<Int>())
   for number, branch in branches {
     invariant touching.size == node_count and lists_ends(branches[..number], touching)
+    invariant every node, numbers in touching { numbers.size == degree(branches[..number], node) }
     invariant if every other in branches { other.from != other.to } {
       every numbers in touching { is_rising(numbers) }
     }
@@ -109,6 +111,11 @@ pub spec fn has_ends<Label: Owned>(node_count: Int, branches: [Branch<Label>]) -
   every branch in branches {
     0 <= branch.from < node_count and 0 <= branch.to < node_count
   }
+}
+
+// How many branches end at the node. A leaf has one.
+pub spec fn degree<Label: Owned>(branches: [Branch<Label>], node: Int) -> Int {
+  branches.count(branch => branch.from == node) + branches.count(branch => branch.to == node)
 }
 
 // The branches join all the nodes, and there are only just enough of them, so they have no loop.
@@ -144,7 +151,9 @@ pub spec fn is_walk<Label: Owned>(
     and walk.touching.size == node_count
     and walk.above.size == node_count
     and lists_ends(branches, walk.touching)
-    and (every numbers in walk.touching { is_rising(numbers) })
+    and (every node, numbers in walk.touching {
+      is_rising(numbers) and numbers.size == degree(branches, node)
+    })
     and leads_up(top, branches, walk.above, walk.levels)
     and is_in_order(branches, walk.above, walk.order, walk.places)
     and (every node in 0..node_count {

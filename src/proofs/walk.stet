@@ -145,3 +145,24 @@ pub proof fn stays_a_tree_when_split<Label: Owned>(
 
   unfold is_connected(node_count + 1, after)
 }
+
+pub proof fn has_a_branch<Label: Owned>(node_count: Int, branches: [Branch<Label>], node: Int) {
+  require is_tree(node_count, branches), 0 <= node < node_count, 2 <= node_count <= 1 << 48
+
+  claim degree(branches, node) >= 1
+
+  if degree(branches, node) < 1 {
+    is_left = range_list(0, node_count).map(other => other == node)
+    one_side_is_empty(branches, is_left)
+    prove is_left[node] == is_left[0] and is_left[0] == is_left[1]
+  }
+}
+
+pub proof fn only_one_is_dropped(numbers: [Int], dropped: Int?) {
+  require is_rising(numbers)
+
+  claim numbers.filter(number => dropped != number).size
+    == numbers.size - if dropped is some(number) and numbers.has(number) { 1 } else { 0 }
+
+  if numbers.size > 0 { only_one_is_dropped(numbers[..numbers.size - 1], dropped) }
+}
