@@ -7,7 +7,7 @@ import ./src/midpoint
 import ./src/outsiders
 import ./src/ranking
 import ./src/rooted
-import ./src/rules { is_rehung }
+import ./src/rules { is_ranked, is_rehung }
 import ./src/tree as unrooted
 import ./src/walk
 
@@ -36,6 +36,7 @@ pub fn at_midpoint<Value: Owned + Copy, Label: Owned + Copy>(
   alternatives: Size = default_alternatives,
 ) -> Rooting<Value, Label> {
   claim is_rehung(tree, result.chosen.position, result.tree)
+  claim is_ranked(midpoint.candidates(tree), alternatives, result)
 
   ranking.choose(tree, midpoint.candidates(tree), alternatives)
 }
@@ -50,6 +51,9 @@ pub fn beside_outsiders<Value: Owned + Copy, Label: Owned + Copy>(
   alternatives: Size = default_alternatives,
 ) -> Rooting<Value, Label> fails OutsiderError {
   claim if succeeds { is_rehung(tree, result.chosen.position, result.tree) }
+  claim if succeeds {
+    is_ranked(outsiders.candidates(tree, names, name_of), alternatives, result)
+  }
 
   ranking.choose(tree, outsiders.candidates(tree, names, name_of), alternatives)
 }
@@ -61,6 +65,7 @@ pub fn at_even_depths<Value: Owned + Copy, Label: Owned + Copy>(
   alternatives: Size = default_alternatives,
 ) -> Rooting<Value, Label> {
   claim is_rehung(tree, result.chosen.position, result.tree)
+  claim is_ranked(even_depths.candidates(tree), alternatives, result)
 
   ranking.choose(tree, even_depths.candidates(tree), alternatives)
 }

@@ -1,6 +1,6 @@
 // Picks the root and its runners-up from a list of scored positions.
 import ./rooted { Position, Rooted, rehang }
-import ./rules { is_rehung }
+import ./rules { are_the_best, is_ranked, is_rehung }
 import ./tree { Tree }
 
 // A possible root. A lower score is better, and each way of rooting says what its score measures.
@@ -22,6 +22,7 @@ pub fn choose<Value: Owned + Copy, Label: Owned + Copy>(
   require not candidates.is_empty()
 
   claim is_rehung(tree, result.chosen.position, result.tree)
+  claim is_ranked(old candidates, alternatives, result)
 
   var ranked = best_distinct(candidates, alternatives + 1)
   chosen = ranked.remove(0)
@@ -31,17 +32,34 @@ pub fn choose<Value: Owned + Copy, Label: Owned + Copy>(
 // Branches that meet at a node may each propose it, and it's listed only once. Ties keep their
 // order.
 fn best_distinct(take candidates: List<Candidate>, count: Int) -> List<Candidate> {
+  proved require count > 0
+
+  claim are_the_best(old candidates, count, result)
+  claim result.is_empty() == (old candidates).is_empty()
+
   candidates.sort_by(candidate => candidate.score)
-  var best = List<Candidate>(), listed_nodes = Set<Int>()
-  for candidate in candidates {
-    if best.size == count { break }
-    if candidate.position is :at_node(node) {
-      if listed_nodes.has(node) { continue }
-      listed_nodes.add(node)
+  var best = List<Candidate>(), listed = Set<Site>()
+  for done, candidate in candidates {
+    invariant are_the_best(candidates[..done], count, best) and (done == 0 or best.size > 0)
+    invariant every site: Site {
+      listed.has(site) == any other in best { site_of(other.position) == site }
     }
 
+    if best.size == count { break }
+    site = site_of(candidate.position)
+    if listed.has(site) { continue }
+    listed.add(site)
     best.push(candidate)
   }
 
   best
+}
+
+type Site = node(Int) | branch(Int)
+
+fn site_of(position: Position) -> Site {
+  match position {
+    :at_node(node) => :node(node)
+    :on_branch(number, _) => :branch(number)
+  }
 }

@@ -1,5 +1,6 @@
-// The terms that the claims are written in. They say what a rehung tree is, without saying how to
-// make one.
+// The terms that the claims are written in. They say what a rehung tree and a ranking are, without
+// saying how to make one.
+import ./ranking { Candidate, Rooting }
 import ./rooted { Position, Rooted, RootedBranch }
 import ./tree { Tree }
 import ./walk { Branch, degree, is_rising }
@@ -159,4 +160,47 @@ pub spec fn lists_parents_first<Value: Owned, Label: Owned>(rooted: Rooted<Value
         }
       }
     }
+}
+
+// The chosen root and its alternatives are the best of the candidates.
+pub spec fn is_ranked<Value: Owned, Label: Owned>(
+  candidates: [Candidate],
+  alternatives: Int,
+  rooting: Rooting<Value, Label>,
+) -> Bool {
+  are_the_best(candidates, alternatives + 1, [rooting.chosen] + rooting.alternatives)
+    and every candidate in candidates { is_no_worse(rooting.chosen, candidate) }
+}
+
+// `best` has up to `count` of the candidates, in order, and no two are at the same node or on the
+// same branch. One is only left out for one that's no worse at its own site, or if there are
+// `count` that are no worse.
+pub spec fn are_the_best(candidates: [Candidate], count: Int, best: [Candidate]) -> Bool {
+  best.size <= count
+    and (every listed in best {
+      any candidate in candidates { identical(listed, candidate) }
+    })
+    and (every later in 0..best.size {
+      every earlier in 0..later {
+        is_no_worse(best[earlier], best[later])
+          and not is_same_site(best[earlier].position, best[later].position)
+      }
+    })
+    and every candidate in candidates {
+      (any listed in best {
+        is_same_site(listed.position, candidate.position) and is_no_worse(listed, candidate)
+      }) or (best.size == count and every listed in best { is_no_worse(listed, candidate) })
+    }
+}
+
+// That no score is NaN is only tested. One that was would come last.
+pub spec fn is_no_worse(one: Candidate, other: Candidate) -> Bool {
+  one.score <= other.score or other.score.is_nan()
+}
+
+pub spec fn is_same_site(one: Position, other: Position) -> Bool {
+  match one {
+    :at_node(node) => other is :at_node(other_node) and other_node == node
+    :on_branch(number, _) => other is :on_branch(other_number, _) and other_number == number
+  }
 }
