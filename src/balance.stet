@@ -1,7 +1,8 @@
 // Finds the point on each branch where the leaves on its two sides are equally deep.
+import ./cuts { sides_add_up }
 import ./ranking { Candidate }
 import ./rooted { Position }
-import ./sides { Sides, Summary, summarize }
+import ./sides { Sides, Summary, can_join, counted, summarize }
 import ./tree { Tree, rounding_slack }
 
 // A summary whose score is lowest where the two sides' depths are equal, and grows from there.
@@ -17,9 +18,16 @@ pub fn balanced_candidates<Value: Owned, Label: Owned, S: Summary + Balanced + P
   empty: S,
   leaf: S,
 ) -> List<Candidate> {
+  proved require every kind: Bool { empty.count_of(kind) == 0 and 0 <= leaf.count_of(kind) <= 1 }
+
+  alone = List.filled_by(tree.nodes.size, node => if tree.is_leaf(node) { leaf } else { empty })
   var candidates = List<Candidate>()
-  for number, side in summarize(tree, empty, _ => leaf) {
+  for number, side in summarize(tree, empty, alone) {
     branch = tree.branches[number]
+    prove can_join(side.from, side.to) by {
+      sides_add_up(tree, counted(alone, false), number)
+      sides_add_up(tree, counted(alone, true), number)
+    }
 
     // This may be past either end, but never past a leaf, since the depth on that side is 0.
     distance = (branch.length + (side.to.depth() - side.from.depth())) / 2.0
@@ -52,5 +60,7 @@ fn scored<S: Summary + Balanced + Plain>(
   near: F64,
   far: F64,
 ) -> Candidate {
+  proved require can_join(side.from, side.to)
+
   Candidate { position, score: side.from.moved(near).joined(side.to.moved(far)).score() }
 }

@@ -12,6 +12,10 @@ import ./tree { Tree }
 type Spread { count: Int, mean: F64, deviation: F64 }
 
 Spread is Summary {
+  spec fn count_of(self, is_outsider: Bool) -> Int {
+    if is_outsider { 0 } else { @count }
+  }
+
   // The whole's variance is the weighted mean of the parts' variances, plus that of their means.
   fn joined(self, other: Spread) -> Spread {
     if @count == 0 { return other }

@@ -8,6 +8,7 @@ import ./tree { Tree }
 type Reach { farthest: F64 }
 
 Reach is Summary {
+  spec fn count_of(self, _is_outsider: Bool) -> Int { 0 }
   fn joined(self, other: Reach) -> Reach { Reach { farthest: max(@farthest, other.farthest) } }
   fn moved(self, length: F64) -> Reach { Reach { farthest: @farthest + length } }
 }

@@ -37,6 +37,10 @@ OutsiderError is Shown {
 type Tally { outsiders: Int, insiders: Int }
 
 Tally is Summary {
+  spec fn count_of(self, is_outsider: Bool) -> Int {
+    if is_outsider { @outsiders } else { @insiders }
+  }
+
   fn joined(self, other: Tally) -> Tally {
     Tally { outsiders: @outsiders + other.outsiders, insiders: @insiders + other.insiders }
   }
@@ -51,14 +55,12 @@ pub fn candidates<Value: Owned, Label: Owned>(
   name_of: fn(Value) -> Text,
 ) -> List<Candidate> {
   is_outsider = find_outsiders(tree, names, name_of)
-  sides = summarize(tree, Tally { outsiders: 0, insiders: 0 }, leaf => {
-    if is_outsider[leaf] {
-      Tally { outsiders: 1, insiders: 0 }
-    } else {
-      Tally { outsiders: 0, insiders: 1 }
-    }
+  alone = List.filled_by(tree.nodes.size, node => Tally {
+    outsiders: Int(is_outsider[node]),
+    insiders: Int(tree.is_leaf(node) and not is_outsider[node]),
   })
 
+  sides = summarize(tree, Tally { outsiders: 0, insiders: 0 }, alone)
   places = stretches.all(tree)
   (tightest, count) = places
       .filter_map(place => (place, try intruder_count(sides[place.branch])))

@@ -1,35 +1,76 @@
 // Summarizes the leaves on each side of every branch, in time proportional to the tree's size. That
 // lets each branch be scored as a root without hanging the tree from it.
+part proofs/sides
+
+import ./cuts {
+  branches_add_up, count_around, count_beyond, more_branches_count_more, sides_add_up,
+}
 import ./tree { Tree }
+import ./walk { touches }
 
 // What's known of a set of leaves, as seen from one point.
 pub trait Summary {
+  // How many of the leaves are outsiders, or how many aren't, or 0 if the summary doesn't count.
+  // Claims use this to say that each leaf is summarized once, on its own side.
+  spec count_of(self, is_outsider: Bool) -> Int
+
   // The summary of both sets, which have no leaf in common.
   joined(self, other: Self) -> Self
+    proved require can_join(self, other)
+    claim every kind: Bool {
+      result.count_of(kind) == @count_of(kind) + other.count_of(kind)
+    }
 
   // The same leaves, seen from `length` farther away.
   moved(self, length: F64) -> Self
+    claim every kind: Bool { result.count_of(kind) == @count_of(kind) }
 }
 
 // The leaves at each end of a branch, as seen from that end.
 pub data Sides<S: Plain> { from: S, to: S }
 
-// Returns the sides of each branch. `empty` is the summary of no leaves, and `of_leaf` gives that
-// of one leaf, seen from itself.
+// Returns the sides of each branch. `empty` is the summary of no leaves, and `alone` has that of
+// each node by itself, which is empty unless it's a leaf.
 pub fn summarize<Value: Owned, Label: Owned, S: Summary + Plain>(
   tree: Tree<Value, Label>,
   empty: S,
-  of_leaf: fn(Int) -> S,
+  alone: [S],
 ) -> List<Sides<S>> {
+  proved require alone.size == tree.nodes.size and counts_one_at_most(alone)
+  proved require every kind: Bool { empty.count_of(kind) == 0 }
+
+  claim result.size == tree.branches.size
+  claim every number, branch in tree.branches {
+    is_counted(tree, alone, result, number, branch.from)
+      and is_counted(tree, alone, result, number, branch.to)
+  }
+
   walk = tree.walk
   var sides = List.filled(tree.branches.size, Sides { from: empty, to: empty })
 
   // Going up, each branch learns what's below it.
-  for _, node in reverse walk.order {
+  for place, node in reverse walk.order {
+    invariant sides.size == tree.branches.size and has_gone_up(tree, alone, sides, place)
+
     above = walk.above[node] else continue
-    var below = if tree.is_leaf(node) { of_leaf(node) } else { empty }
-    for number in walk.touching[node] {
+    var below = alone[node]
+    proof all_add_up(tree, alone, node, above)
+    for index, number in walk.touching[node] {
+      invariant every kind: Bool {
+        skipped = if walk.touching[node][..index].has(above) {
+          count_beyond(tree, counted(alone, kind), node, above)
+        } else {
+          0
+        }
+
+        below.count_of(kind) >= 0
+          and below.count_of(kind) + skipped
+            == alone[node].count_of(kind) + count_around(tree, counted(alone, kind), node, index)
+      }
+
+      proof one_more_branch(tree, alone, node, index)
       if number != above {
+        prove is_counted(tree, alone, sides, number, tree.branches[number].other_end(node))
         below = below.joined(seen_through(tree, sides, number, node))
       }
     }
@@ -40,16 +81,44 @@ pub fn summarize<Value: Owned, Label: Owned, S: Summary + Plain>(
   // Going down, it learns the rest: what its upper node sees through the branches before and after
   // it. Subtracting one branch from a total would lose precision, and can't be done for a maximum.
   var before = List<S>()
-  for node in walk.order {
+  for place, node in walk.order {
+    invariant sides.size == tree.branches.size and has_gone_down(tree, alone, sides, place)
+
+    prove every number in walk.touching[node] {
+      is_counted(tree, alone, sides, number, tree.branches[number].other_end(node))
+    }
+
     before.clear()
-    var so_far = if tree.is_leaf(node) { of_leaf(node) } else { empty }
-    for number in walk.touching[node] {
+    var so_far = alone[node]
+    for index, number in walk.touching[node] {
+      invariant before.size == index and counts_first(tree, alone, node, index, so_far)
+      invariant every earlier, summary in before {
+        counts_first(tree, alone, node, earlier, summary)
+      }
+
+      proof one_more_branch(tree, alone, node, index)
       before.push(so_far)
       so_far = so_far.joined(seen_through(tree, sides, number, node))
     }
 
     var after = empty
     for index, number in reverse walk.touching[node] {
+      invariant sides.size == tree.branches.size and has_gone_down(tree, alone, sides, place)
+      invariant every other in walk.touching[node] {
+        is_counted(tree, alone, sides, other, tree.branches[other].other_end(node))
+      }
+
+      invariant every later in index..walk.touching[node].size {
+        is_counted(tree, alone, sides, walk.touching[node][later], node)
+      }
+
+      invariant every kind: Bool {
+        after.count_of(kind) + count_around(tree, counted(alone, kind), node, index)
+          == count_around(tree, counted(alone, kind), node, walk.touching[node].size)
+      }
+
+      proof one_more_branch(tree, alone, node, index)
+      proof all_add_up(tree, alone, node, number)
       if walk.above[node] != number {
         set_side(tree, edit sides, number, node, before[index].joined(after))
       }
@@ -68,6 +137,8 @@ fn seen_through<Value: Owned, Label: Owned, S: Summary + Plain>(
   number: Int,
   node: Int,
 ) -> S {
+  proved require touches(tree.branches, number, node) and sides.size == tree.branches.size
+
   branch = tree.branches[number]
   far_side = if node == branch.from { sides[number].to } else { sides[number].from }
   far_side.moved(branch.length)
@@ -80,9 +151,47 @@ fn set_side<Value: Owned, Label: Owned, S: Plain>(
   node: Int,
   summary: S,
 ) {
+  proved require touches(tree.branches, number, node) and sides.size == tree.branches.size
+
   if node == tree.branches[number].from {
     sides[number].from = summary
   } else {
     sides[number].to = summary
   }
+}
+
+// Together they count no more leaves than a list can hold.
+pub spec fn can_join<S: Summary>(one: S, other: S) -> Bool {
+  every kind: Bool {
+    0 <= one.count_of(kind)
+      and 0 <= other.count_of(kind)
+      and one.count_of(kind) + other.count_of(kind) <= 1 << 48
+  }
+}
+
+// Says of each node whether it's a leaf of the given kind.
+pub spec fn counted<S: Summary + Plain>(alone: [S], kind: Bool) -> [Bool] {
+  alone.map(summary => summary.count_of(kind) == 1)
+}
+
+pub spec fn counts_one_at_most<S: Summary + Plain>(alone: [S]) -> Bool {
+  every summary in alone {
+    every kind: Bool { 0 <= summary.count_of(kind) <= 1 }
+  }
+}
+
+// The side of a branch that's at `node` counts just the leaves that the other end sees beyond it.
+pub spec fn is_counted<Value: Owned, Label: Owned, S: Summary + Plain>(
+  tree: Tree<Value, Label>,
+  alone: [S],
+  sides: [Sides<S>],
+  number: Int,
+  node: Int,
+) -> Bool {
+  tree.branches.get(number) is some(branch)
+    and sides.get(number) is some(both)
+    and every kind: Bool {
+      (if node == branch.from { both.from } else { both.to }).count_of(kind)
+        == count_beyond(tree, counted(alone, kind), branch.other_end(node), number)
+    }
 }
