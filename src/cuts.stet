@@ -1,6 +1,6 @@
 // What lies beyond a branch. This file is only for claims and proofs.
 import ./tree { Tree }
-import ./walk { touches }
+import ./walk { degree, touches }
 
 // Cutting the branch `cut` would leave the two nodes in different pieces. `cut_has_two_sides` shows
 // that this means what it should, whatever the stored walk.
@@ -11,6 +11,19 @@ pub spec fn are_apart<Value: Owned, Label: Owned>(
   other: Int,
 ) -> Bool {
   is_under(tree, one, cut) != is_under(tree, other, cut)
+}
+
+// The two branches divide the leaves into the same two sets.
+pub spec fn divide_alike<Value: Owned, Label: Owned>(
+  tree: Tree<Value, Label>,
+  one: Int,
+  other: Int,
+) -> Bool {
+  [false, true].any(is_flipped => every node in 0..tree.nodes.size {
+    if degree(tree.branches, node) == 1 {
+      (is_under(tree, node, one) != is_under(tree, node, other)) == is_flipped
+    }
+  })
 }
 
 // The way from `node` up to the top of the stored walk goes through `cut`.

@@ -67,6 +67,24 @@ pub fn can_root_at<Value: Owned, Label: Owned>(
   }
 }
 
+// Returns a point that the package has worked out, in floats, to be on the branch. The prover can't
+// follow sums of lengths, so that's checked here. It's the package's only panic.
+pub fn point_on<Value: Owned, Label: Owned>(
+  tree: Tree<Value, Label>,
+  number: Int,
+  distance: F64,
+) -> Position {
+  proved require 0 <= number < tree.branches.size
+
+  claim result is :on_branch(branch, at) and branch == number and identical(at, distance)
+  claim can_root_at(tree, result)
+
+  if not (0.0 <= distance <= tree.branches[number].length) { missed_its_branch() }
+  :on_branch(number, distance)
+}
+
+pub fn missed_its_branch() -> never { panic("a point that was worked out isn't on its branch") }
+
 pub fn rehang<Value: Owned + Copy, Label: Owned + Copy>(
   tree: Tree<Value, Label>,
   position: Position,

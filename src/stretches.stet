@@ -1,21 +1,42 @@
 // A stretch runs from one leaf or fork to the next, through any nodes that have just two branches.
 // All of its branches divide the leaves in the same way, so it counts as one place for a root.
-import ./rooted { Position }
-import ./tree { Tree, rounding_slack }
+part proofs/stretches
 
-// `branch` is any one of its branches.
+import ./cuts { are_apart, cut_has_two_sides, divide_alike, one_branch_leads_there, toward }
+import ./rooted { Position, can_root_at, point_on }
+import ./tree { Tree, rounding_slack }
+import ./walk { degree, touches }
+
+// `branch` is one of its branches that the middle is on.
 pub data Stretch { branch: Int, middle: Position }
 
 pub fn all<Value: Owned, Label: Owned>(tree: Tree<Value, Label>) -> List<Stretch> {
+  claim every stretch in result { is_root_on(tree, stretch.middle, stretch.branch) }
+
+  // No way to divide the leaves is left out.
+  claim every number in 0..tree.branches.size { is_listed(tree, result, number) } by {
+    has_a_lower_end(tree, number)
+  }
+
   var stretches = List<Stretch>()
   for start, branches in tree.walk.touching {
+    invariant every stretch in stretches { is_root_on(tree, stretch.middle, stretch.branch) }
+    invariant every node in 0..start {
+      lists_from(tree, stretches, node, tree.walk.touching[node].size)
+    }
+
     if branches.size == 2 { continue }
-    for branch in branches {
+    for index, branch in branches {
+      invariant every stretch in stretches { is_root_on(tree, stretch.middle, stretch.branch) }
+      invariant every node in 0..start {
+        lists_from(tree, stretches, node, tree.walk.touching[node].size)
+      }
+
+      invariant lists_from(tree, stretches, start, index)
+
       // Each stretch is met from both of its ends.
       (end, length) = follow(tree, start, branch)
-      if start < end {
-        stretches.push(Stretch { branch, middle: middle(tree, start, branch, length) })
-      }
+      if start < end { stretches.push(halve(tree, start, branch, length)) }
     }
   }
 
@@ -28,8 +49,16 @@ fn follow<Value: Owned, Label: Owned>(
   start: Int,
   first: Int,
 ) -> (Int, F64) {
+  proved require touches(tree.branches, first, start)
+
+  claim result.0 == far_end(tree, start, first).0
+
   var node = start, number = first, length = 0.0
   loop {
+    invariant touches(tree.branches, number, node)
+    invariant far_end(tree, node, number) == far_end(tree, start, first)
+    decreases steps_left(tree, node, number)
+
     length += tree.branches[number].length
     node = tree.branches[number].other_end(node)
     number = onward(tree, node, number) else return (node, length)
@@ -38,27 +67,39 @@ fn follow<Value: Owned, Label: Owned>(
 
 // The middle is never the node at either end, even with no length between them. A root there
 // wouldn't have the stretch's two sides as its children.
-fn middle<Value: Owned, Label: Owned>(
+fn halve<Value: Owned, Label: Owned>(
   tree: Tree<Value, Label>,
   start: Int,
   first: Int,
   length: F64,
-) -> Position {
+) -> Stretch {
+  proved require touches(tree.branches, first, start)
+
+  claim is_root_on(tree, result.middle, result.branch) and divide_alike(tree, result.branch, first)
+
   slack = length * rounding_slack
   var node = start, number = first, remaining = length / 2.0
   loop {
+    invariant touches(tree.branches, number, node) and divide_alike(tree, number, first)
+    decreases steps_left(tree, node, number)
+
     branch = tree.branches[number]
     next = branch.other_end(node)
     following = onward(tree, next, number) else break
     if remaining < branch.length - slack { break }
-    if remaining <= branch.length + slack { return :at_node(next) }
+    if remaining <= branch.length + slack {
+      return Stretch { branch: number, middle: :at_node(next) }
+    }
+
+    proof joined_branches_divide_alike(tree, next)
     remaining -= branch.length
     node = next
     number = following
   }
 
   last = tree.branches[number]
-  :on_branch(number, if node == last.from { remaining } else { last.length - remaining })
+  distance = if node == last.from { remaining } else { last.length - remaining }
+  Stretch { branch: number, middle: point_on(tree, number, distance) }
 }
 
 // Returns the branch that continues a stretch which arrived at `node` by `arrived_by`.
@@ -67,6 +108,28 @@ fn onward<Value: Owned, Label: Owned>(
   node: Int,
   arrived_by: Int,
 ) -> Int? {
+  proved require 0 <= node < tree.nodes.size
+
   [one, other] = tree.walk.touching[node] else return none
   if one == arrived_by { other } else { one }
+}
+
+// A root at `position` has just two children, and the branch `number` leads to one of them.
+pub spec fn is_root_on<Value: Owned, Label: Owned>(
+  tree: Tree<Value, Label>,
+  position: Position,
+  number: Int,
+) -> Bool {
+  can_root_at(tree, position) and match position {
+    :at_node(node) => touches(tree.branches, number, node) and degree(tree.branches, node) == 2
+    :on_branch(split, _) => split == number
+  }
+}
+
+pub spec fn is_listed<Value: Owned, Label: Owned>(
+  tree: Tree<Value, Label>,
+  stretches: [Stretch],
+  number: Int,
+) -> Bool {
+  any stretch in stretches { divide_alike(tree, stretch.branch, number) }
 }
