@@ -7,7 +7,7 @@ import ./src/midpoint
 import ./src/outsiders
 import ./src/ranking
 import ./src/rooted
-import ./src/rules { is_ranked, is_rehung }
+import ./src/rules { are_roots, is_ranked, is_rehung, is_root }
 import ./src/tree as unrooted
 import ./src/walk
 
@@ -37,6 +37,7 @@ pub fn at_midpoint<Value: Owned + Copy, Label: Owned + Copy>(
 ) -> Rooting<Value, Label> {
   claim is_rehung(tree, result.chosen.position, result.tree)
   claim is_ranked(midpoint.candidates(tree), alternatives, result)
+  claim are_roots(tree, result.alternatives)
 
   ranking.choose(tree, midpoint.candidates(tree), alternatives)
 }
@@ -55,6 +56,8 @@ pub fn beside_outsiders<Value: Owned + Copy, Label: Owned + Copy>(
     is_ranked(outsiders.candidates(tree, names, name_of), alternatives, result)
   }
 
+  claim if succeeds { are_roots(tree, result.alternatives) }
+
   ranking.choose(tree, outsiders.candidates(tree, names, name_of), alternatives)
 }
 
@@ -66,6 +69,7 @@ pub fn at_even_depths<Value: Owned + Copy, Label: Owned + Copy>(
 ) -> Rooting<Value, Label> {
   claim is_rehung(tree, result.chosen.position, result.tree)
   claim is_ranked(even_depths.candidates(tree), alternatives, result)
+  claim are_roots(tree, result.alternatives)
 
   ranking.choose(tree, even_depths.candidates(tree), alternatives)
 }
@@ -87,6 +91,7 @@ pub fn at<Value: Owned + Copy, Label: Owned + Copy>(
   tree: Tree<Value, Label>,
   position: Position,
 ) -> Rooted<Value, Label> fails BadPosition {
+  claim succeeds == is_root(tree, position)
   claim if succeeds { is_rehung(tree, position, result) }
 
   if not rooted.can_root_at(tree, position) { fail BadPosition { position } }

@@ -1,7 +1,8 @@
 // Finds the point on each branch where the leaves on its two sides are equally deep.
 import ./cuts { sides_add_up }
 import ./ranking { Candidate }
-import ./rooted { Position }
+import ./rooted { Position, point_on }
+import ./rules { are_roots, covers_every_branch, is_on }
 import ./sides { Sides, Summary, can_join, counted, summarize }
 import ./tree { Tree, rounding_slack }
 
@@ -20,9 +21,17 @@ pub fn balanced_candidates<Value: Owned, Label: Owned, S: Summary + Balanced + P
 ) -> List<Candidate> {
   proved require every kind: Bool { empty.count_of(kind) == 0 and 0 <= leaf.count_of(kind) <= 1 }
 
+  claim are_roots(tree, result) and covers_every_branch(tree, result)
+  claim not result.is_empty()
+
   alone = List.filled_by(tree.nodes.size, node => if tree.is_leaf(node) { leaf } else { empty })
   var candidates = List<Candidate>()
   for number, side in summarize(tree, empty, alone) {
+    invariant are_roots(tree, candidates) and candidates.size >= number
+    invariant every done in 0..number {
+      any candidate in candidates { is_on(tree, candidate.position, done) }
+    }
+
     branch = tree.branches[number]
     prove can_join(side.from, side.to) by {
       sides_add_up(tree, counted(alone, false), number)
@@ -45,7 +54,7 @@ pub fn balanced_candidates<Value: Owned, Label: Owned, S: Summary + Balanced + P
 
     if not is_at_from and not is_at_to {
       candidates.push(
-        scored(:on_branch(number, distance), side, distance, branch.length - distance)
+        scored(point_on(tree, number, distance), side, distance, branch.length - distance)
       )
     }
   }
@@ -61,6 +70,8 @@ fn scored<S: Summary + Balanced + Plain>(
   far: F64,
 ) -> Candidate {
   proved require can_join(side.from, side.to)
+
+  claim identical(result.position, position)
 
   Candidate { position, score: side.from.moved(near).joined(side.to.moved(far)).score() }
 }

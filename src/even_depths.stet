@@ -4,6 +4,7 @@
 // means changes. The deviation is lowest where that gap is smallest.
 import ./balance { Balanced, balanced_candidates }
 import ./ranking { Candidate }
+import ./rules { are_roots, covers_every_branch }
 import ./sides { Summary }
 import ./tree { Tree }
 
@@ -38,6 +39,8 @@ Spread is Balanced {
 }
 
 pub fn candidates<Value: Owned, Label: Owned>(tree: Tree<Value, Label>) -> List<Candidate> {
+  claim are_roots(tree, result) and covers_every_branch(tree, result) and not result.is_empty()
+
   empty = Spread { count: 0, mean: 0.0, deviation: 0.0 }
   balanced_candidates(tree, empty, leaf: Spread { ..empty, count: 1 })
 }

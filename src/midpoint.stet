@@ -2,6 +2,7 @@
 // longest path.
 import ./balance { Balanced, balanced_candidates }
 import ./ranking { Candidate }
+import ./rules { are_roots, covers_every_branch }
 import ./sides { Summary }
 import ./tree { Tree }
 
@@ -19,6 +20,8 @@ Reach is Balanced {
 }
 
 pub fn candidates<Value: Owned, Label: Owned>(tree: Tree<Value, Label>) -> List<Candidate> {
+  claim are_roots(tree, result) and covers_every_branch(tree, result) and not result.is_empty()
+
   // No length is negative, so a reach of 0 changes nothing that it's joined to.
   balanced_candidates(tree, empty: Reach { farthest: 0.0 }, leaf: Reach { farthest: 0.0 })
 }

@@ -1,6 +1,7 @@
 // Scores a root by how many leaves it puts on the wrong side, given which of them are outsiders.
 import ./ranking { Candidate }
 import ./rooted { Position }
+import ./rules { are_roots }
 import ./sides { Sides, Summary, summarize }
 import ./stretches
 import ./tree { Tree }
@@ -54,6 +55,8 @@ pub fn candidates<Value: Owned, Label: Owned>(
   names: [Str],
   name_of: fn(Value) -> Text,
 ) -> List<Candidate> {
+  claim if succeeds { are_roots(tree, result) and not result.is_empty() }
+
   is_outsider = find_outsiders(tree, names, name_of)
   alone = List.filled_by(tree.nodes.size, node => Tally {
     outsiders: Int(is_outsider[node]),

@@ -1,6 +1,6 @@
 // Picks the root and its runners-up from a list of scored positions.
 import ./rooted { Position, Rooted, rehang }
-import ./rules { are_the_best, is_ranked, is_rehung }
+import ./rules { are_roots, are_the_best, is_ranked, is_rehung }
 import ./tree { Tree }
 
 // A possible root. A lower score is better, and each way of rooting says what its score measures.
@@ -19,10 +19,11 @@ pub fn choose<Value: Owned + Copy, Label: Owned + Copy>(
   take candidates: List<Candidate>,
   alternatives: Size,
 ) -> Rooting<Value, Label> {
-  require not candidates.is_empty()
+  proved require not candidates.is_empty() and are_roots(tree, candidates)
 
   claim is_rehung(tree, result.chosen.position, result.tree)
   claim is_ranked(old candidates, alternatives, result)
+  claim are_roots(tree, result.alternatives)
 
   var ranked = best_distinct(candidates, alternatives + 1)
   chosen = ranked.remove(0)

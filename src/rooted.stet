@@ -3,7 +3,7 @@
 // A branch keeps its number, length and label, and only its direction is worked out. So no label
 // is ever handed from one node to another, which is how rerooting usually misplaces them.
 import ./rules {
-  hangs_from_root, is_rehung, joins, lists_children, lists_parents_first, shares_length,
+  hangs_from_root, is_rehung, is_root, joins, lists_children, lists_parents_first, shares_length,
 }
 import ./tree { Tree }
 import ./walk {
@@ -59,6 +59,8 @@ pub fn can_root_at<Value: Owned, Label: Owned>(
   tree: Tree<Value, Label>,
   position: Position,
 ) -> Bool {
+  claim result == is_root(tree, position)
+
   match position {
     :at_node(node) => 0 <= node < tree.nodes.size and not tree.is_leaf(node)
     :on_branch(number, distance) => {
@@ -77,7 +79,7 @@ pub fn point_on<Value: Owned, Label: Owned>(
   proved require 0 <= number < tree.branches.size
 
   claim result is :on_branch(branch, at) and branch == number and identical(at, distance)
-  claim can_root_at(tree, result)
+  claim is_root(tree, result)
 
   if not (0.0 <= distance <= tree.branches[number].length) { missed_its_branch() }
   :on_branch(number, distance)
@@ -89,7 +91,7 @@ pub fn rehang<Value: Owned + Copy, Label: Owned + Copy>(
   tree: Tree<Value, Label>,
   position: Position,
 ) -> Rooted<Value, Label> {
-  require can_root_at(tree, position)
+  proved require is_root(tree, position)
 
   claim is_rehung(tree, position, result)
 

@@ -3,7 +3,7 @@
 import ./ranking { Candidate, Rooting }
 import ./rooted { Position, Rooted, RootedBranch }
 import ./tree { Tree }
-import ./walk { Branch, degree, is_rising }
+import ./walk { Branch, degree, is_rising, touches }
 
 // `rooted` is `tree`, hung from `position`.
 pub spec fn is_rehung<Value: Owned, Label: Owned>(
@@ -160,6 +160,46 @@ pub spec fn lists_parents_first<Value: Owned, Label: Owned>(rooted: Rooted<Value
         }
       }
     }
+}
+
+// Each is an inner node, or a point between the ends of a branch.
+pub spec fn are_roots<Value: Owned, Label: Owned>(
+  tree: Tree<Value, Label>,
+  candidates: [Candidate],
+) -> Bool {
+  every candidate in candidates { is_root(tree, candidate.position) }
+}
+
+pub spec fn is_root<Value: Owned, Label: Owned>(
+  tree: Tree<Value, Label>,
+  position: Position,
+) -> Bool {
+  match position {
+    :at_node(node) => 0 <= node < tree.nodes.size and degree(tree.branches, node) != 1
+    :on_branch(number, distance) =>
+      0 <= number < tree.branches.size and 0.0 <= distance <= tree.branches[number].length
+  }
+}
+
+pub spec fn covers_every_branch<Value: Owned, Label: Owned>(
+  tree: Tree<Value, Label>,
+  candidates: [Candidate],
+) -> Bool {
+  every number in 0..tree.branches.size {
+    any candidate in candidates { is_on(tree, candidate.position, number) }
+  }
+}
+
+// The position is on the branch, or is a node at one of its ends.
+pub spec fn is_on<Value: Owned, Label: Owned>(
+  tree: Tree<Value, Label>,
+  position: Position,
+  number: Int,
+) -> Bool {
+  match position {
+    :at_node(node) => touches(tree.branches, number, node)
+    :on_branch(other, _) => other == number
+  }
 }
 
 // The chosen root and its alternatives are the best of the candidates.

@@ -3,7 +3,8 @@
 part proofs/stretches
 
 import ./cuts { are_apart, cut_has_two_sides, divide_alike, one_branch_leads_there, toward }
-import ./rooted { Position, can_root_at, point_on }
+import ./rooted { Position, point_on }
+import ./rules { is_on, is_root }
 import ./tree { Tree, rounding_slack }
 import ./walk { degree, touches }
 
@@ -120,10 +121,9 @@ pub spec fn is_root_on<Value: Owned, Label: Owned>(
   position: Position,
   number: Int,
 ) -> Bool {
-  can_root_at(tree, position) and match position {
-    :at_node(node) => touches(tree.branches, number, node) and degree(tree.branches, node) == 2
-    :on_branch(split, _) => split == number
-  }
+  is_root(tree, position)
+    and is_on(tree, position, number)
+    and if position is :at_node(node) { degree(tree.branches, node) == 2 }
 }
 
 pub spec fn is_listed<Value: Owned, Label: Owned>(

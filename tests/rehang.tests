@@ -41,6 +41,16 @@ test "a leaf, or a place that isn't in the tree, can't be the root" {
   expect reroot.at(quartet(), position) fails BadPosition { .. }
 }
 
+fn refusal(position: Position) -> Text {
+  _ = reroot.at(quartet(), position) catch e { return "{e}" }
+  "none"
+}
+
+test "a refusal names the place" {
+  expect refusal(:at_node(3)) == "node 3 is a leaf or doesn't exist, so it can't be the root"
+  expect refusal(:on_branch(1, 2.5)) == "the tree has no point at 2.5 along branch 1"
+}
+
 // Every float is a whole multiple of 2^-1074, so these numbers add up with no rounding.
 fn exactly(length: F64) -> big.Integer {
   (fraction, exponent) = length.frexp()
