@@ -4,6 +4,7 @@ pub module
 
 import ./src/even_depths
 import ./src/midpoint
+import ./src/outsider_rules { hangs_apart, has_both_kinds, is_known, named_leaves }
 import ./src/outsiders
 import ./src/ranking
 import ./src/rooted
@@ -58,7 +59,19 @@ pub fn beside_outsiders<Value: Owned + Copy, Label: Owned + Copy>(
 
   claim if succeeds { are_roots(tree, result.alternatives) }
 
-  ranking.choose(tree, outsiders.candidates(tree, names, name_of), alternatives)
+  // The root has the named leaves below one child, and the rest below the other.
+  spec is_outsider = named_leaves(tree, names, name_of)
+  claim if succeeds {
+    hangs_apart(result.tree, is_outsider) and result.chosen.score == 0.0
+  }
+
+  claim if succeeds {
+    has_both_kinds(tree, is_outsider) and every name in names { is_known(tree, name, name_of) }
+  }
+
+  rooting = ranking.choose(tree, outsiders.candidates(tree, names, name_of), alternatives)
+  proof outsiders.hang_apart(tree, rooting.chosen.position, rooting.tree, is_outsider)
+  rooting
 }
 
 // Roots the tree where its leaves' depths vary least. A score is their standard deviation, and the

@@ -172,6 +172,21 @@ pub spec fn count_around<Value: Owned, Label: Owned>(
     + count_beyond(tree, is_counted, node, tree.walk.touching[node][branch_count - 1])
 }
 
+pub proof fn count_is_zero<Value: Owned, Label: Owned>(
+  tree: Tree<Value, Label>,
+  is_counted: [Bool],
+  node: Int,
+  cut: Int,
+) {
+  claim (count_beyond(tree, is_counted, node, cut) == 0)
+    == every other, is_so in is_counted { not (is_so and are_apart(tree, cut, node, other)) }
+
+  unfold count_beyond(tree, is_counted, node, cut)
+  if is_counted.size > 0 {
+    count_is_zero(tree, is_counted[..is_counted.size - 1], node, cut)
+  }
+}
+
 pub proof fn sides_add_up<Value: Owned, Label: Owned>(
   tree: Tree<Value, Label>,
   is_counted: [Bool],

@@ -1,10 +1,17 @@
 // Scores a root by how many leaves it puts on the wrong side, given which of them are outsiders.
+part proofs/outsiders
+
+import ./cuts { are_apart, count_beyond, count_is_zero, cut_has_two_sides }
+import ./outsider_rules {
+  hangs_apart, has_both_kinds, is_known, named_leaves, other_leaves, sets_apart, top_branch,
+}
 import ./ranking { Candidate }
-import ./rooted { Position }
-import ./rules { are_roots }
-import ./sides { Sides, Summary, summarize }
-import ./stretches
+import ./rooted { Position, Rooted }
+import ./rules { are_roots, hangs_from_root, is_rehung }
+import ./sides { Sides, Summary, counted, summarize }
+import ./stretches { is_root_on }
 import ./tree { Tree }
+import ./walk { degree }
 
 pub type OutsiderError =
   | no_outsiders
@@ -56,14 +63,26 @@ pub fn candidates<Value: Owned, Label: Owned>(
   name_of: fn(Value) -> Text,
 ) -> List<Candidate> {
   claim if succeeds { are_roots(tree, result) and not result.is_empty() }
+  claim if succeeds {
+    every name in names { is_known(tree, name, name_of) }
+  }
+
+  claim if succeeds { has_both_kinds(tree, named_leaves(tree, names, name_of)) }
+  claim if succeeds {
+    any candidate in result { candidate.score == 0.0 }
+  }
+
+  claim if succeeds {
+    every candidate in result {
+      candidate.score >= 0.0
+        and if candidate.score == 0.0 {
+          is_beside(tree, candidate.position, named_leaves(tree, names, name_of))
+        }
+    }
+  }
 
   is_outsider = find_outsiders(tree, names, name_of)
-  alone = List.filled_by(tree.nodes.size, node => Tally {
-    outsiders: Int(is_outsider[node]),
-    insiders: Int(tree.is_leaf(node) and not is_outsider[node]),
-  })
-
-  sides = summarize(tree, Tally { outsiders: 0, insiders: 0 }, alone)
+  sides = tally_sides(tree, is_outsider)
   places = stretches.all(tree)
   (tightest, count) = places
       .filter_map(place => (place, try intruder_count(sides[place.branch])))
@@ -78,10 +97,47 @@ pub fn candidates<Value: Owned, Label: Owned>(
     })
   }
 
+  prove every place in places {
+    if misplaced_count(sides[place.branch]) == 0 { is_beside(tree, place.middle, is_outsider) }
+  } by {
+    read_tally(tree, is_outsider, place.branch, sides[place.branch])
+  }
+
+  prove misplaced_count(sides[tightest.branch]) == 0
   places.map(place => Candidate {
     position: place.middle,
     score: F64(misplaced_count(sides[place.branch])),
   })
+}
+
+// The position is on a branch that sets the outsiders apart.
+pub spec fn is_beside<Value: Owned, Label: Owned>(
+  tree: Tree<Value, Label>,
+  position: Position,
+  is_outsider: [Bool],
+) -> Bool {
+  any cut in 0..tree.branches.size {
+    is_root_on(tree, position, cut) and sets_apart(tree, cut, is_outsider)
+  }
+}
+
+fn tally_sides<Value: Owned, Label: Owned>(
+  tree: Tree<Value, Label>,
+  is_outsider: [Bool],
+) -> List<Sides<Tally>> {
+  proved require has_both_kinds(tree, is_outsider)
+
+  claim result.size == tree.branches.size
+  claim every cut, side in result { is_tally_of(tree, is_outsider, cut, side) }
+
+  alone = List.filled_by(tree.nodes.size, node => Tally {
+    outsiders: Int(is_outsider[node]),
+    insiders: Int(tree.is_leaf(node) and not is_outsider[node]),
+  })
+
+  prove counted(alone, true) == is_outsider
+    and counted(alone, false) == other_leaves(tree, is_outsider)
+  summarize(tree, Tally { outsiders: 0, insiders: 0 }, alone)
 }
 
 // Says of each node whether it's a leaf with one of the names. There are leaves of both kinds.
@@ -90,10 +146,34 @@ fn find_outsiders<Value: Owned, Label: Owned>(
   names: [Str],
   name_of: fn(Value) -> Text,
 ) -> List<Bool> {
+  claim if succeeds {
+    result == named_leaves(tree, names, name_of) and has_both_kinds(tree, result)
+  }
+
+  claim if succeeds {
+    every name in names { is_known(tree, name, name_of) }
+  }
+
   if names.is_empty() { fail OutsiderError.no_outsiders }
   wanted = Set.of(names)
   var is_outsider = List.filled(tree.nodes.size, false), found = Set<Text>(), has_insider = false
   for node, value in tree.nodes {
+    invariant is_outsider.size == tree.nodes.size
+    invariant every other, is_so in is_outsider {
+      is_so
+        == (other < node
+          and degree(tree.branches, other) == 1
+          and names.has(name_of(tree.nodes[other])))
+    }
+
+    invariant has_insider
+      == any other in 0..node { degree(tree.branches, other) == 1 and not is_outsider[other] }
+    invariant every name in names {
+      found.has(name) == any other in 0..node {
+        degree(tree.branches, other) == 1 and name_of(tree.nodes[other]) == name
+      }
+    }
+
     if not tree.is_leaf(node) { continue }
     name = name_of(value)
     is_outsider[node] = wanted.has(name)
@@ -103,6 +183,8 @@ fn find_outsiders<Value: Owned, Label: Owned>(
   unknown = wanted.filter(name => not found.has(name)).map(name => Text(name))
   if not unknown.is_empty() { fail OutsiderError.unknown_names(unknown) }
   if not has_insider { fail OutsiderError.only_outsiders }
+  prove every name in names { found.has(name) }
+  prove found.has(names[0])
   is_outsider
 }
 

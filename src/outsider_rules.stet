@@ -1,0 +1,94 @@
+// The terms that the claims about outsiders are written in.
+import ./cuts { are_apart }
+import ./rooted { Rooted }
+import ./rules { hangs_from_root }
+import ./tree { Tree }
+import ./walk { degree }
+
+// Says of each node whether it's a leaf with one of the names.
+pub spec fn named_leaves<Value: Owned, Label: Owned>(
+  tree: Tree<Value, Label>,
+  names: [Str],
+  name_of: fn(Value) -> Text,
+) -> [Bool] {
+  range_list(0, tree.nodes.size)
+    .map(node => degree(tree.branches, node) == 1 and names.has(name_of(tree.nodes[node])))
+}
+
+// Says of each node whether it's one of the other leaves.
+pub spec fn other_leaves<Value: Owned, Label: Owned>(
+  tree: Tree<Value, Label>,
+  is_outsider: [Bool],
+) -> [Bool] {
+  range_list(0, is_outsider.size)
+    .map(node => degree(tree.branches, node) == 1 and not is_outsider[node])
+}
+
+// The root has two children. All the outsiders hang below one, and all other leaves below the
+// other.
+pub spec fn hangs_apart<Value: Owned, Label: Owned>(
+  rooted: Rooted<Value, Label>,
+  is_outsider: [Bool],
+) -> Bool {
+  hangs_from_root(rooted)
+    and rooted.nodes[rooted.root].below.size == 2
+    and every one, node in rooted.nodes {
+      every other, other_node in rooted.nodes {
+        if node.below.is_empty() and other_node.below.is_empty() {
+          (top_branch(rooted, one) == top_branch(rooted, other))
+            == (is_outsider.get(one) == is_outsider.get(other))
+        }
+      }
+    }
+}
+
+// The last branch on the way up from a node to the root.
+pub spec fn top_branch<Value: Owned, Label: Owned>(
+  rooted: Rooted<Value, Label>,
+  node: Int,
+) -> Int? {
+  opaque
+
+  require hangs_from_root(rooted), 0 <= node < rooted.nodes.size
+  decreases rooted.nodes[node].level
+
+  above = try rooted.nodes[node].above
+  top_branch(rooted, rooted.branches[above].parent) else above
+}
+
+// The branch `cut` of the unrooted tree has the outsiders on one side, and the rest on the other.
+pub spec fn sets_apart<Value: Owned, Label: Owned>(
+  tree: Tree<Value, Label>,
+  cut: Int,
+  is_outsider: [Bool],
+) -> Bool {
+  every one in 0..is_outsider.size {
+    every other in 0..is_outsider.size {
+      if degree(tree.branches, one) == 1 and degree(tree.branches, other) == 1 {
+        are_apart(tree, cut, one, other) == (is_outsider[one] != is_outsider[other])
+      }
+    }
+  }
+}
+
+// Some leaf has this name.
+pub spec fn is_known<Value: Owned, Label: Owned>(
+  tree: Tree<Value, Label>,
+  name: Str,
+  name_of: fn(Value) -> Text,
+) -> Bool {
+  any node, value in tree.nodes { degree(tree.branches, node) == 1 and name_of(value) == name }
+}
+
+// There are outsiders and other leaves, and only leaves are outsiders.
+pub spec fn has_both_kinds<Value: Owned, Label: Owned>(
+  tree: Tree<Value, Label>,
+  is_outsider: [Bool],
+) -> Bool {
+  is_outsider.size == tree.nodes.size
+    and (every node, is_so in is_outsider {
+      if is_so { degree(tree.branches, node) == 1 }
+    })
+    and is_outsider.has(true)
+    and other_leaves(tree, is_outsider).has(true)
+}
