@@ -4,7 +4,7 @@ pub module
 
 import ./src/even_depths
 import ./src/midpoint
-import ./src/outsider_rules { hangs_apart, has_both_kinds, is_known, named_leaves }
+import ./src/outsider_rules { hangs_apart, has_both_kinds, is_fair_refusal, is_known, named_leaves }
 import ./src/outsiders
 import ./src/ranking
 import ./src/rooted
@@ -68,6 +68,10 @@ pub fn beside_outsiders<Value: Owned + Copy, Label: Owned + Copy>(
   claim if succeeds {
     has_both_kinds(tree, is_outsider) and every name in names { is_known(tree, name, name_of) }
   }
+
+  // It only fails for a reason that's true. Intruders are leaves that weren't named, and as few as
+  // can be, and they're only reported if no branch sets the outsiders apart.
+  claim if fails error { is_fair_refusal(tree, names, name_of, error) }
 
   rooting = ranking.choose(tree, outsiders.candidates(tree, names, name_of), alternatives)
   proof outsiders.hang_apart(tree, rooting.chosen.position, rooting.tree, is_outsider)

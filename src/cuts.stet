@@ -187,6 +187,26 @@ pub proof fn count_is_zero<Value: Owned, Label: Owned>(
   }
 }
 
+pub proof fn count_is_size<Value: Owned, Label: Owned>(
+  tree: Tree<Value, Label>,
+  is_counted: [Bool],
+  node: Int,
+  cut: Int,
+  is_kept: fn(Int) -> Bool,
+) {
+  require every other, is_so in is_counted {
+    is_kept(other) == (is_so and are_apart(tree, cut, node, other))
+  }
+
+  claim count_beyond(tree, is_counted, node, cut)
+    == range_list(0, is_counted.size).filter(is_kept).size
+
+  unfold count_beyond(tree, is_counted, node, cut)
+  if is_counted.size > 0 {
+    count_is_size(tree, is_counted[..is_counted.size - 1], node, cut, is_kept)
+  }
+}
+
 pub proof fn sides_add_up<Value: Owned, Label: Owned>(
   tree: Tree<Value, Label>,
   is_counted: [Bool],

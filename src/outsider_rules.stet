@@ -1,7 +1,9 @@
 // The terms that the claims about outsiders are written in.
 import ./cuts { are_apart }
+import ./outsiders { Intrusion, OutsiderError }
 import ./rooted { Rooted }
 import ./rules { hangs_from_root }
+import ./stretches { is_root_on }
 import ./tree { Tree }
 import ./walk { degree }
 
@@ -91,4 +93,81 @@ pub spec fn has_both_kinds<Value: Owned, Label: Owned>(
     })
     and is_outsider.has(true)
     and other_leaves(tree, is_outsider).has(true)
+}
+
+// The reason that's given for a refusal is true.
+pub spec fn is_fair_refusal<Value: Owned, Label: Owned>(
+  tree: Tree<Value, Label>,
+  names: [Str],
+  name_of: fn(Value) -> Text,
+  error: OutsiderError,
+) -> Bool {
+  is_outsider = named_leaves(tree, names, name_of)
+  match error {
+    :no_outsiders => names.is_empty()
+    :only_outsiders => not other_leaves(tree, is_outsider).has(true)
+    :unknown_names(unknown) => not unknown.is_empty()
+      and (every name in unknown { names.has(name) and not is_known(tree, name, name_of) })
+      and every name in names { is_known(tree, name, name_of) or unknown.has(name) }
+    :intruders(intrusion) => is_least_intrusion(tree, is_outsider, intrusion)
+      and intrusion.names.size == intrusion.leaves.size
+      and (every index, leaf in intrusion.leaves {
+        tree.nodes.get(leaf) is some(value)
+          and degree(tree.branches, leaf) == 1
+          and intrusion.names[index] == name_of(value)
+          and not names.has(name_of(value))
+      })
+      and every cut in 0..tree.branches.size { not sets_apart(tree, cut, is_outsider) }
+  }
+}
+
+// The intrusion's position is on a branch that has all the outsiders on one side. Its leaves are
+// all the others on that side, and no such branch has fewer.
+pub spec fn is_least_intrusion<Value: Owned, Label: Owned>(
+  tree: Tree<Value, Label>,
+  is_outsider: [Bool],
+  intrusion: Intrusion,
+) -> Bool {
+  not intrusion.leaves.is_empty()
+    and (any cut in 0..tree.branches.size {
+      is_root_on(tree, intrusion.position, cut)
+        and keeps_together(tree, cut, is_outsider)
+        and intrusion.leaves == intruders_at(tree, cut, is_outsider)
+    })
+    and every cut in 0..tree.branches.size {
+      if keeps_together(tree, cut, is_outsider) {
+        intrusion.leaves.size <= intruders_at(tree, cut, is_outsider).size
+      }
+    }
+}
+
+// All the outsiders are on one side of the branch `cut`.
+pub spec fn keeps_together<Value: Owned, Label: Owned>(
+  tree: Tree<Value, Label>,
+  cut: Int,
+  is_outsider: [Bool],
+) -> Bool {
+  first = is_outsider.find(true) else 0
+  every node, is_so in is_outsider { not (is_so and are_apart(tree, cut, first, node)) }
+}
+
+// The other leaves on the first outsider's side of the branch `cut`, in rising order.
+pub spec fn intruders_at<Value: Owned, Label: Owned>(
+  tree: Tree<Value, Label>,
+  cut: Int,
+  is_outsider: [Bool],
+) -> [Int] {
+  range_list(0, is_outsider.size).filter(node => intrudes(tree, cut, is_outsider, node))
+}
+
+pub spec fn intrudes<Value: Owned, Label: Owned>(
+  tree: Tree<Value, Label>,
+  cut: Int,
+  is_outsider: [Bool],
+  node: Int,
+) -> Bool {
+  first = is_outsider.find(true) else 0
+  degree(tree.branches, node) == 1
+    and is_outsider.get(node) == false
+    and not are_apart(tree, cut, first, node)
 }

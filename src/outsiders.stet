@@ -1,15 +1,19 @@
 // Scores a root by how many leaves it puts on the wrong side, given which of them are outsiders.
 part proofs/outsiders
 
-import ./cuts { are_apart, count_beyond, count_is_zero, cut_has_two_sides }
+import ./cuts {
+  are_apart, count_beyond, count_is_size, count_is_zero, cut_has_two_sides, divide_alike, is_under,
+  one_branch_leads_there, toward,
+}
 import ./outsider_rules {
-  hangs_apart, has_both_kinds, is_known, named_leaves, other_leaves, sets_apart, top_branch,
+  intruders_at, intrudes, is_fair_refusal, keeps_together, hangs_apart, has_both_kinds, is_known,
+  named_leaves, other_leaves, sets_apart, top_branch,
 }
 import ./ranking { Candidate }
 import ./rooted { Position, Rooted }
 import ./rules { are_roots, hangs_from_root, is_rehung }
 import ./sides { Sides, Summary, counted, summarize }
-import ./stretches { is_root_on }
+import ./stretches { Stretch, is_listed, is_root_on }
 import ./tree { Tree }
 import ./walk { degree }
 
@@ -63,6 +67,7 @@ pub fn candidates<Value: Owned, Label: Owned>(
   name_of: fn(Value) -> Text,
 ) -> List<Candidate> {
   claim if succeeds { are_roots(tree, result) and not result.is_empty() }
+  claim if fails error { is_fair_refusal(tree, names, name_of, error) }
   claim if succeeds {
     every name in names { is_known(tree, name, name_of) }
   }
@@ -84,12 +89,13 @@ pub fn candidates<Value: Owned, Label: Owned>(
   is_outsider = find_outsiders(tree, names, name_of)
   sides = tally_sides(tree, is_outsider)
   places = stretches.all(tree)
-  (tightest, count) = places
-      .filter_map(place => (place, try intruder_count(sides[place.branch])))
-      .min_by(((_, intruders)) => intruders)
-    else panic("an insider's own branch has all the outsiders on one side")
+  (tightest, count) = tightest_place(tree, is_outsider, sides, places)
   if count > 0 {
     leaves = intruders_behind(tree, tightest.branch, is_outsider)
+    prove every cut in 0..tree.branches.size { not sets_apart(tree, cut, is_outsider) } by {
+      if sets_apart(tree, cut, is_outsider) { none_intrude_if_set_apart(tree, is_outsider, cut) }
+    }
+
     fail OutsiderError.intruders(Intrusion {
       leaves,
       names: leaves.map(leaf => name_of(tree.nodes[leaf])),
@@ -119,6 +125,51 @@ pub spec fn is_beside<Value: Owned, Label: Owned>(
   any cut in 0..tree.branches.size {
     is_root_on(tree, position, cut) and sets_apart(tree, cut, is_outsider)
   }
+}
+
+// Returns the stretch that has all the outsiders on one side with the fewest other leaves, and how
+// many those are.
+fn tightest_place<Value: Owned, Label: Owned>(
+  tree: Tree<Value, Label>,
+  is_outsider: [Bool],
+  sides: [Sides<Tally>],
+  places: [Stretch],
+) -> (Stretch, Int) {
+  proved require has_both_kinds(tree, is_outsider) and sides.size == tree.branches.size
+  proved require every cut, side in sides {
+    is_tally_of(tree, is_outsider, cut, side) and is_listed(tree, places, cut)
+  }
+
+  proved require every place in places { 0 <= place.branch < sides.size }
+
+  claim any place in places { identical(place, result.0) }
+  claim intruder_count(sides[result.0.branch]) == result.1
+  claim intrusion_size(tree, result.0.branch, is_outsider) == result.1
+  claim every cut in 0..tree.branches.size {
+    if intrusion_size(tree, cut, is_outsider) is some(size) { result.1 <= size }
+  }
+
+  prove every cut, side in sides {
+    intruder_count(side) == intrusion_size(tree, cut, is_outsider)
+  } by {
+    read_intruders(tree, is_outsider, cut, side)
+  }
+
+  prove every cut in 0..tree.branches.size {
+    any place in places {
+      intruder_count(sides[place.branch]) == intrusion_size(tree, cut, is_outsider)
+    }
+  } by {
+    if places.first_where(place => divide_alike(tree, place.branch, cut)) is some(place) {
+      alike_in_intruders(tree, is_outsider, place.branch, cut)
+    }
+  }
+
+  proof some_branch_keeps_together(tree, is_outsider)
+  places
+      .filter_map(place => (place, try intruder_count(sides[place.branch])))
+      .min_by(((_, intruders)) => intruders)
+    else never
 }
 
 fn tally_sides<Value: Owned, Label: Owned>(
@@ -153,6 +204,8 @@ fn find_outsiders<Value: Owned, Label: Owned>(
   claim if succeeds {
     every name in names { is_known(tree, name, name_of) }
   }
+
+  claim if fails error { is_fair_refusal(tree, names, name_of, error) }
 
   if names.is_empty() { fail OutsiderError.no_outsiders }
   wanted = Set.of(names)
@@ -210,14 +263,31 @@ fn intruders_behind<Value: Owned, Label: Owned>(
   cut: Int,
   is_outsider: [Bool],
 ) -> List<Int> {
+  proved require has_both_kinds(tree, is_outsider)
+
+  claim result == intruders_at(tree, cut, is_outsider)
+
   var is_below = List.filled(tree.nodes.size, false)
-  for node in tree.walk.order {
+  for place, node in tree.walk.order {
+    invariant is_below.size == tree.nodes.size
+    invariant every other, is_so in is_below {
+      is_so == (tree.walk.places[other] < place and is_under(tree, other, cut))
+    }
+
+    proof unfold is_under(tree, node, cut)
     above = tree.walk.above[node] else continue
     is_below[node] = above == cut or is_below[tree.branches[above].other_end(node)]
   }
 
-  outsider = is_outsider.find(true) else panic("find_outsiders found one")
-  List.filled_by(tree.nodes.size, node => node).filter(node => {
-    tree.is_leaf(node) and not is_outsider[node] and is_below[node] == is_below[outsider]
-  })
+  outsider = is_outsider.find(true) else never
+  var leaves = List<Int>()
+  for node in 0..tree.nodes.size {
+    invariant leaves == range_list(0, node).filter(other => intrudes(tree, cut, is_outsider, other))
+
+    if tree.is_leaf(node) and not is_outsider[node] and is_below[node] == is_below[outsider] {
+      leaves.push(node)
+    }
+  }
+
+  leaves
 }

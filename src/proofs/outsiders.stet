@@ -39,6 +39,100 @@ proof fn read_tally<Value: Owned, Label: Owned>(
   }
 }
 
+// What `intruder_count` gives for a branch.
+spec fn intrusion_size<Value: Owned, Label: Owned>(
+  tree: Tree<Value, Label>,
+  cut: Int,
+  is_outsider: [Bool],
+) -> Int? {
+  if keeps_together(tree, cut, is_outsider) {
+    intruders_at(tree, cut, is_outsider).size
+  } else {
+    none
+  }
+}
+
+proof fn read_intruders<Value: Owned, Label: Owned>(
+  tree: Tree<Value, Label>,
+  is_outsider: [Bool],
+  cut: Int,
+  side: Sides<Tally>,
+) {
+  require has_both_kinds(tree, is_outsider), is_tally_of(tree, is_outsider, cut, side)
+
+  claim intruder_count(side) == intrusion_size(tree, cut, is_outsider)
+
+  branch = tree.branches[cut]
+  first = is_outsider.find(true) else 0
+  cut_has_two_sides(tree, cut, cut)
+  count_is_zero(tree, is_outsider, branch.from, cut)
+  count_is_zero(tree, is_outsider, branch.to, cut)
+  far = if are_apart(tree, cut, first, branch.to) { branch.to } else { branch.from }
+  count_is_size(
+    tree,
+    other_leaves(tree, is_outsider),
+    far,
+    cut,
+    node => intrudes(tree, cut, is_outsider, node),
+  )
+}
+
+proof fn alike_in_intruders<Value: Owned, Label: Owned>(
+  tree: Tree<Value, Label>,
+  is_outsider: [Bool],
+  one: Int,
+  other: Int,
+) {
+  require has_both_kinds(tree, is_outsider), divide_alike(tree, one, other)
+
+  claim intrusion_size(tree, one, is_outsider) == intrusion_size(tree, other, is_outsider)
+
+  first = is_outsider.find(true) else 0
+  prove every node in 0..tree.nodes.size {
+    if degree(tree.branches, node) == 1 {
+      are_apart(tree, one, first, node) == are_apart(tree, other, first, node)
+    }
+  }
+
+  filter_same(
+    range_list(0, is_outsider.size),
+    node => intrudes(tree, one, is_outsider, node),
+    node => intrudes(tree, other, is_outsider, node),
+  )
+}
+
+// An insider's own branch has all the outsiders on one side.
+proof fn some_branch_keeps_together<Value: Owned, Label: Owned>(
+  tree: Tree<Value, Label>,
+  is_outsider: [Bool],
+) {
+  require has_both_kinds(tree, is_outsider)
+
+  claim any cut in 0..tree.branches.size { keeps_together(tree, cut, is_outsider) }
+
+  if other_leaves(tree, is_outsider).find(true) is some(insider) {
+    own = tree.walk.touching[insider][0]
+    prove every node in 0..tree.nodes.size {
+      if node != insider { are_apart(tree, own, insider, node) }
+    } by {
+      one_branch_leads_there(tree, insider, node, own)
+      prove tree.walk.touching[insider].has(toward(tree, insider, node))
+    }
+
+    prove keeps_together(tree, own, is_outsider)
+  }
+}
+
+proof fn none_intrude_if_set_apart<Value: Owned, Label: Owned>(
+  tree: Tree<Value, Label>,
+  is_outsider: [Bool],
+  cut: Int,
+) {
+  require has_both_kinds(tree, is_outsider), sets_apart(tree, cut, is_outsider)
+
+  claim intrusion_size(tree, cut, is_outsider) == 0
+}
+
 // A tree that's hung from a branch which sets the outsiders apart has them below one child.
 pub proof fn hang_apart<Value: Owned, Label: Owned>(
   tree: Tree<Value, Label>,
