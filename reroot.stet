@@ -2,6 +2,9 @@
 
 pub module
 
+must only panic explicitly
+must terminate
+
 import ./src/even_depths
 import ./src/midpoint
 import ./src/outsider_rules { hangs_apart, has_both_kinds, is_fair_refusal, is_known, named_leaves }

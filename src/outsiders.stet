@@ -46,7 +46,7 @@ OutsiderError is Shown {
   }
 }
 
-type Tally { outsiders: Int, insiders: Int }
+type Tally { outsiders: Size, insiders: Size }
 
 Tally is Summary {
   spec fn count_of(self, is_outsider: Bool) -> Int {
@@ -135,12 +135,11 @@ fn tightest_place<Value: Owned, Label: Owned>(
   sides: [Sides<Tally>],
   places: [Stretch],
 ) -> (Stretch, Int) {
+  require places.all(place => 0 <= place.branch < sides.size)
   proved require has_both_kinds(tree, is_outsider) and sides.size == tree.branches.size
   proved require every cut, side in sides {
     is_tally_of(tree, is_outsider, cut, side) and is_listed(tree, places, cut)
   }
-
-  proved require every place in places { 0 <= place.branch < sides.size }
 
   claim any place in places { identical(place, result.0) }
   claim intruder_count(sides[result.0.branch]) == result.1
@@ -176,6 +175,7 @@ fn tally_sides<Value: Owned, Label: Owned>(
   tree: Tree<Value, Label>,
   is_outsider: [Bool],
 ) -> List<Sides<Tally>> {
+  require is_outsider.size == tree.nodes.size
   proved require has_both_kinds(tree, is_outsider)
 
   claim result.size == tree.branches.size
@@ -197,6 +197,7 @@ fn find_outsiders<Value: Owned, Label: Owned>(
   names: [Str],
   name_of: fn(Value) -> Text,
 ) -> List<Bool> {
+  claim if succeeds { result.size == tree.nodes.size }
   claim if succeeds {
     result == named_leaves(tree, names, name_of) and has_both_kinds(tree, result)
   }
@@ -265,6 +266,7 @@ fn intruders_behind<Value: Owned, Label: Owned>(
 ) -> List<Int> {
   proved require has_both_kinds(tree, is_outsider)
 
+  claim result.all(leaf => 0 <= leaf < tree.nodes.size)
   claim result == intruders_at(tree, cut, is_outsider)
 
   var is_below = List.filled(tree.nodes.size, false)

@@ -7,7 +7,8 @@ import ./rules {
 }
 import ./tree { Tree }
 import ./walk {
-  Branch, degree, has_a_branch, is_tree, only_one_is_dropped, stays_a_tree_when_split, walk_from,
+  Branch, degree, has_a_branch, touches, is_rising, is_tree, only_one_is_dropped,
+  stays_a_tree_when_split, walk_from,
 }
 
 // A place for a root: a node that isn't a leaf, or a branch and a distance from its `from` end.
@@ -45,13 +46,43 @@ pub data Rooted<Value: Owned, Label: Owned> {
 
 // Returns each node's distance from the root, by the node's number.
 pub fn Rooted.depths(self) -> List<F64> {
+  // A tree from this package always passes, but its fields are yours to change.
+  require @has_valid_links()
+
+  claim result.size == @nodes.size
+  claim if hangs_from_root(self) and lists_parents_first(self) {
+    result[@root] == 0.0 and every branch in @branches {
+      identical(result[branch.child], result[branch.parent] + branch.length)
+    }
+  }
+
   var depths = List.filled(@nodes.size, 0.0)
-  for node in @preorder {
+  for place, node in @preorder {
+    invariant depths.size == @nodes.size
+    invariant if hangs_from_root(self) and lists_parents_first(self) {
+      depths[@root] == 0.0 and every branch in @branches {
+        if @preorder[..place].has(branch.child) {
+          identical(depths[branch.child], depths[branch.parent] + branch.length)
+        }
+      }
+    }
+
     number = @nodes[node].above else continue
     depths[node] = depths[@branches[number].parent] + @branches[number].length
   }
 
   depths
+}
+
+// Each node in `preorder` exists, and so do the branch above it and that branch's parent.
+pub fn Rooted.has_valid_links(self) -> Bool {
+  claim if hangs_from_root(self) and lists_parents_first(self) { result }
+
+  @preorder.all(node => {
+    found = @nodes.get(node) else return false
+    above = found.above else return true
+    @branches.get(above) is some(branch) and 0 <= branch.parent < @nodes.size
+  })
 }
 
 // A leaf can't be the root, since it would stop being a leaf.
@@ -155,6 +186,7 @@ fn hang_from<Value: Owned + Copy, Label: Owned + Copy>(
   branches: [Branch<Label>],
   originals: [Int],
 ) -> Rooted<Value, Label> {
+  require originals.size == branches.size
   proved require 0 <= root < values.size and is_tree(values.size, branches)
 
   claim result.root == root and hangs_from_root(result) and lists_children(result)
@@ -182,24 +214,46 @@ fn hang_from<Value: Owned + Copy, Label: Owned + Copy>(
     only_one_is_dropped(numbers, walk.above[node])
   }
 
-  nodes = List.filled_by(values.size, node => RootedNode {
-    value: values[node],
-    above: walk.above[node],
-    below: walk.touching[node].filter(number => walk.above[node] != number),
-    level: walk.levels[node],
-  })
+  var nodes = List<RootedNode<Value>>()
+  nodes.reserve(values.size)
+  for node, value in values {
+    above = walk.above[node]
+    nodes.push(RootedNode {
+      value,
+      above,
+      below: walk.touching[node].filter(number => above != number),
+      level: walk.levels[node],
+    })
+  }
 
-  turned = List.filled_by(branches.size, number => {
-    branch = branches[number]
+  var turned = List<RootedBranch<Label>>()
+  turned.reserve(branches.size)
+  for number, branch in branches {
     child = if walk.above[branch.to] == number { branch.to } else { branch.from }
-    RootedBranch {
+    turned.push(RootedBranch {
       parent: branch.other_end(child),
       child,
       length: branch.length,
       label: branch.label,
       original: originals[number],
+    })
+  }
+
+  // A branch is below a node if it ends there, and isn't the one above it.
+  prove every number, branch in turned {
+    joins(branch, branches[number].from, branches[number].to)
+      and walk.above[branch.child] == number
+      and walk.above[branch.parent] != number
+  }
+
+  prove every node in nodes { is_rising(node.below) }
+  prove every parent, node in nodes {
+    every number in node.below {
+      touches(branches, number, parent) and walk.above[parent] != number
     }
-  })
+  }
+
+  prove every number, branch in turned { nodes[branch.parent].below.has(number) }
 
   Rooted { root, nodes, branches: turned, preorder: walk.order }
 }

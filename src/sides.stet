@@ -36,7 +36,8 @@ pub fn summarize<Value: Owned, Label: Owned, S: Summary + Plain>(
   empty: S,
   alone: [S],
 ) -> List<Sides<S>> {
-  proved require alone.size == tree.nodes.size and counts_one_at_most(alone)
+  require alone.size == tree.nodes.size
+  proved require counts_one_at_most(alone)
   proved require every kind: Bool { empty.count_of(kind) == 0 }
 
   claim result.size == tree.branches.size
@@ -137,7 +138,7 @@ fn seen_through<Value: Owned, Label: Owned, S: Summary + Plain>(
   number: Int,
   node: Int,
 ) -> S {
-  proved require touches(tree.branches, number, node) and sides.size == tree.branches.size
+  require 0 <= number < tree.branches.size and sides.size == tree.branches.size
 
   branch = tree.branches[number]
   far_side = if node == branch.from { sides[number].to } else { sides[number].from }
@@ -151,7 +152,7 @@ fn set_side<Value: Owned, Label: Owned, S: Plain>(
   node: Int,
   summary: S,
 ) {
-  proved require touches(tree.branches, number, node) and sides.size == tree.branches.size
+  require 0 <= number < tree.branches.size and sides.size == tree.branches.size
 
   if node == tree.branches[number].from {
     sides[number].from = summary

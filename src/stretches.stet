@@ -12,6 +12,7 @@ import ./walk { degree, touches }
 pub data Stretch { branch: Int, middle: Position }
 
 pub fn all<Value: Owned, Label: Owned>(tree: Tree<Value, Label>) -> List<Stretch> {
+  claim result.all(stretch => 0 <= stretch.branch < tree.branches.size)
   claim every stretch in result { is_root_on(tree, stretch.middle, stretch.branch) }
 
   // No way to divide the leaves is left out.
@@ -76,6 +77,7 @@ fn halve<Value: Owned, Label: Owned>(
 ) -> Stretch {
   proved require touches(tree.branches, first, start)
 
+  claim 0 <= result.branch < tree.branches.size
   claim is_root_on(tree, result.middle, result.branch) and divide_alike(tree, result.branch, first)
 
   slack = length * rounding_slack

@@ -12,6 +12,13 @@ pub type Tree<Value: Owned, Label: Owned> {
   // A walk from node 0, which is only an order to visit the nodes in, and says nothing of a root.
   internal readonly walk: Walk,
 }
+  // These follow from the claims below. But in code that's generic in a trait, only a `where` can
+  // show that an index is safe.
+  where walk.above.size == nodes.size and walk.touching.size == nodes.size,
+    walk.order.all(node => 0 <= node < nodes.size),
+    walk.above.all(above => above is not some(number) or 0 <= number < branches.size),
+    walk.touching.all(numbers => numbers.all(number => 0 <= number < branches.size)),
+    branches.all(branch => 0 <= branch.from < nodes.size and 0 <= branch.to < nodes.size)
   claim @branches.size > 0 and is_tree(@nodes.size, @branches)
   claim is_walk(0, @nodes.size, @branches, @walk)
   claim every branch in @branches { branch.length >= 0.0 and branch.length.is_finite() }
@@ -75,6 +82,7 @@ pub fn Tree.new(take nodes: List<Value>, take branches: List<Branch<Label>>) -> 
     }
   }
 
+  // allow(slow-guard): the `where` is one quick pass for each tree, and saves guards in each rooting
   Tree { nodes, branches, walk }
 }
 
