@@ -110,10 +110,28 @@ pub fn candidates<Value: Owned, Label: Owned>(
   }
 
   prove misplaced_count(sides[tightest.branch]) == 0
-  places.map(place => Candidate {
-    position: place.middle,
-    score: F64(misplaced_count(sides[place.branch])),
-  })
+  scored(sides, places)
+}
+
+fn scored(sides: [Sides<Tally>], places: [Stretch]) -> List<Candidate> {
+  proved require every place in places { 0 <= place.branch < sides.size }
+
+  claim result.size == places.size
+  claim every index, place in places {
+    identical(result[index].position, place.middle)
+      and result[index].score >= 0.0
+      and (result[index].score == 0.0) == (misplaced_count(sides[place.branch]) == 0)
+  }
+
+  var ranked = List<Candidate>()
+  for place in places {
+    ranked.push(Candidate {
+      position: place.middle,
+      score: F64(misplaced_count(sides[place.branch])),
+    })
+  }
+
+  ranked
 }
 
 // The position is on a branch that sets the outsiders apart.
@@ -135,7 +153,7 @@ fn tightest_place<Value: Owned, Label: Owned>(
   sides: [Sides<Tally>],
   places: [Stretch],
 ) -> (Stretch, Int) {
-  require places.all(place => 0 <= place.branch < sides.size)
+  proved require every place in places { 0 <= place.branch < sides.size }
   proved require has_both_kinds(tree, is_outsider) and sides.size == tree.branches.size
   proved require every cut, side in sides {
     is_tally_of(tree, is_outsider, cut, side) and is_listed(tree, places, cut)
@@ -165,10 +183,25 @@ fn tightest_place<Value: Owned, Label: Owned>(
   }
 
   proof some_branch_keeps_together(tree, is_outsider)
-  places
-      .filter_map(place => (place, try intruder_count(sides[place.branch])))
-      .min_by(((_, intruders)) => intruders)
-    else never
+  var tightest: (Stretch, Int)? = none
+  for done, place in places {
+    invariant if tightest is some((best, fewest)) {
+      (any other in places { identical(other, best) })
+        and intruder_count(sides[best.branch]) == fewest
+    }
+
+    invariant every other in places[..done] {
+      if intruder_count(sides[other.branch]) is some(count) {
+        tightest is some((_, fewest)) and fewest <= count
+      }
+    }
+
+    count = intruder_count(sides[place.branch]) else continue
+    if tightest is some((_, fewest)) and fewest <= count { continue }
+    tightest = (place, count)
+  }
+
+  tightest else never
 }
 
 fn tally_sides<Value: Owned, Label: Owned>(

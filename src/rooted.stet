@@ -2,13 +2,15 @@
 //
 // A branch keeps its number, length and label, and only its direction is worked out. So no label
 // is ever handed from one node to another, which is how rerooting usually misplaces them.
+part proofs/rooted
+
 import ./rules {
   hangs_from_root, is_rehung, is_root, joins, lists_children, lists_parents_first, shares_length,
 }
 import ./tree { Tree }
 import ./walk {
-  Branch, degree, has_a_branch, touches, is_rising, is_tree, only_one_is_dropped,
-  stays_a_tree_when_split, walk_from,
+  Branch, Walk, degree, has_a_branch, has_ends, is_rising, is_tree, is_walk, only_one_is_dropped,
+  stays_a_tree_when_split, touches, walk_from,
 }
 
 // A place for a root: a node that isn't a leaf, or a branch and a distance from its `from` end.
@@ -186,7 +188,7 @@ fn hang_from<Value: Owned + Copy, Label: Owned + Copy>(
   branches: [Branch<Label>],
   originals: [Int],
 ) -> Rooted<Value, Label> {
-  require originals.size == branches.size
+  proved require originals.size == branches.size
   proved require 0 <= root < values.size and is_tree(values.size, branches)
 
   claim result.root == root and hangs_from_root(result) and lists_children(result)
@@ -206,24 +208,52 @@ fn hang_from<Value: Owned + Copy, Label: Owned + Copy>(
   }
 
   walk = walk_from(root, values.size, branches) catch _ { never }
+  spec whole_walk = walk
+  rooted = Rooted {
+    root,
+    nodes: hung_nodes(values, walk),
+    branches: turned_branches(branches, originals, walk),
+    preorder: walk.order,
+  }
 
-  prove every node, numbers in walk.touching {
-    numbers.filter(number => walk.above[node] != number).size
-      == numbers.size - if node == root { 0 } else { 1 }
-  } by {
-    only_one_is_dropped(numbers, walk.above[node])
+  proof follows_from_the_walk(branches, whole_walk, rooted)
+  rooted
+}
+
+fn hung_nodes<Value: Owned + Copy>(values: [Value?], walk: Walk) -> List<RootedNode<Value>> {
+  proved require walk.above.size == values.size
+    and walk.touching.size == values.size
+    and walk.levels.size == values.size
+
+  claim result.size == values.size
+  claim every number, node in result {
+    identical(node.value, values[number]) and is_hung(walk, number, node)
   }
 
   var nodes = List<RootedNode<Value>>()
   nodes.reserve(values.size)
   for node, value in values {
     above = walk.above[node]
-    nodes.push(RootedNode {
-      value,
-      above,
-      below: walk.touching[node].filter(number => above != number),
-      level: walk.levels[node],
-    })
+    below = walk.touching[node].filter(number => above != number)
+    nodes.push(RootedNode { value, above, below, level: walk.levels[node] })
+  }
+
+  nodes
+}
+
+fn turned_branches<Label: Owned + Copy>(
+  branches: [Branch<Label>],
+  originals: [Int],
+  walk: Walk,
+) -> List<RootedBranch<Label>> {
+  proved require originals.size == branches.size and has_ends(walk.above.size, branches)
+
+  claim result.size == branches.size
+  claim every number, turned in result {
+    is_turned(walk, number, branches[number], turned)
+      and identical(turned.length, branches[number].length)
+      and identical(turned.label, branches[number].label)
+      and turned.original == originals[number]
   }
 
   var turned = List<RootedBranch<Label>>()
@@ -239,21 +269,5 @@ fn hang_from<Value: Owned + Copy, Label: Owned + Copy>(
     })
   }
 
-  // A branch is below a node if it ends there, and isn't the one above it.
-  prove every number, branch in turned {
-    joins(branch, branches[number].from, branches[number].to)
-      and walk.above[branch.child] == number
-      and walk.above[branch.parent] != number
-  }
-
-  prove every node in nodes { is_rising(node.below) }
-  prove every parent, node in nodes {
-    every number in node.below {
-      touches(branches, number, parent) and walk.above[parent] != number
-    }
-  }
-
-  prove every number, branch in turned { nodes[branch.parent].below.has(number) }
-
-  Rooted { root, nodes, branches: turned, preorder: walk.order }
+  turned
 }

@@ -12,7 +12,6 @@ import ./walk { degree, touches }
 pub data Stretch { branch: Int, middle: Position }
 
 pub fn all<Value: Owned, Label: Owned>(tree: Tree<Value, Label>) -> List<Stretch> {
-  claim result.all(stretch => 0 <= stretch.branch < tree.branches.size)
   claim every stretch in result { is_root_on(tree, stretch.middle, stretch.branch) }
 
   // No way to divide the leaves is left out.
@@ -56,15 +55,23 @@ fn follow<Value: Owned, Label: Owned>(
   claim result.0 == far_end(tree, start, first).0
 
   var node = start, number = first, length = 0.0
-  loop {
+  for step in 0..step_limit(tree) {
     invariant touches(tree.branches, number, node)
     invariant far_end(tree, node, number) == far_end(tree, start, first)
-    decreases steps_left(tree, node, number)
+    invariant steps_left(tree, node, number) + step < step_limit(tree)
 
     length += tree.branches[number].length
     node = tree.branches[number].other_end(node)
     number = onward(tree, node, number) else return (node, length)
   }
+
+  never
+}
+
+// A way that never turns back goes up the stored walk for a while, and after that only down. So
+// it's proved to end before this, and the limit only shows that to a project that adds the package.
+fn step_limit<Value: Owned, Label: Owned>(tree: Tree<Value, Label>) -> Int {
+  2 * tree.walk.order.size
 }
 
 // The middle is never the node at either end, even with no length between them. A root there
@@ -77,19 +84,18 @@ fn halve<Value: Owned, Label: Owned>(
 ) -> Stretch {
   proved require touches(tree.branches, first, start)
 
-  claim 0 <= result.branch < tree.branches.size
   claim is_root_on(tree, result.middle, result.branch) and divide_alike(tree, result.branch, first)
 
   slack = length * rounding_slack
   var node = start, number = first, remaining = length / 2.0
-  loop {
+  for step in 0..step_limit(tree) {
     invariant touches(tree.branches, number, node) and divide_alike(tree, number, first)
-    decreases steps_left(tree, node, number)
+    invariant steps_left(tree, node, number) + step < step_limit(tree)
 
     branch = tree.branches[number]
     next = branch.other_end(node)
-    following = onward(tree, next, number) else break
-    if remaining < branch.length - slack { break }
+    following = onward(tree, next, number) else return halved_on(tree, node, number, remaining)
+    if remaining < branch.length - slack { return halved_on(tree, node, number, remaining) }
     if remaining <= branch.length + slack {
       return Stretch { branch: number, middle: :at_node(next) }
     }
@@ -100,8 +106,22 @@ fn halve<Value: Owned, Label: Owned>(
     number = following
   }
 
-  last = tree.branches[number]
-  distance = if node == last.from { remaining } else { last.length - remaining }
+  never
+}
+
+// The middle is on the branch `number`, and `remaining` from its end at `node`.
+fn halved_on<Value: Owned, Label: Owned>(
+  tree: Tree<Value, Label>,
+  node: Int,
+  number: Int,
+  remaining: F64,
+) -> Stretch {
+  proved require touches(tree.branches, number, node)
+
+  claim result.branch == number and is_root_on(tree, result.middle, number)
+
+  branch = tree.branches[number]
+  distance = if node == branch.from { remaining } else { branch.length - remaining }
   Stretch { branch: number, middle: point_on(tree, number, distance) }
 }
 

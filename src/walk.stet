@@ -38,13 +38,16 @@ pub fn walk_from<Label: Owned>(top: Int, node_count: Size, branches: [Branch<Lab
   var above = List<Int?>.filled(node_count, none), levels = List.filled(node_count, 0)
   var order = List<Int>(), waiting: List<Int> = [top]
   spec var places = List.filled(node_count, -1)
-  while waiting.pop() is some(node) {
+
+  // No node is visited twice, so nothing is left waiting after this many turns.
+  for turn in 0..node_count {
     invariant above.size == node_count and leads_up(top, branches, above, levels)
     invariant is_under_way(top, branches, above, order, places, waiting)
     invariant every level in levels { level <= order.size }
     invariant every branch in branches { is_followed(branch, top, above, places) }
-    decreases places.count(place => place < 0)
+    invariant places.count(place => place < 0) == node_count - turn
 
+    node = waiting.pop() else break
     spec places[node] = order.size
     order.push(node)
     for index, number in reverse touching[node] {
@@ -67,6 +70,7 @@ pub fn walk_from<Label: Owned>(top: Int, node_count: Size, branches: [Branch<Lab
     }
   }
 
+  prove waiting.is_empty()
   proof reaches_all_if_connected(top, branches, above, places)
   for node in 0..node_count {
     if node != top and above[node] is none { fail ShapeError.not_connected(node) }

@@ -1,7 +1,7 @@
 // Why following a stretch ends, and why every stretch is listed.
 part of stretches
 
-// A way that never turns back goes up the stored walk for a while, and after that only down.
+// This falls at each step, since a way that has turned down the stored walk can't go up again.
 spec fn steps_left<Value: Owned, Label: Owned>(
   tree: Tree<Value, Label>,
   node: Int,
