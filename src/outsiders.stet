@@ -230,11 +230,12 @@ fn find_outsiders<Value: Owned, Label: Owned>(
   names: [Str],
   name_of: fn(Value) -> Text,
 ) -> List<Bool> {
+  // A user's `name_of` may have effects, and then no claim that calls it says anything. Their
+  // release still needs these first two, so keep it out of them and of their invariants.
   claim if succeeds { result.size == tree.nodes.size }
-  claim if succeeds {
-    result == named_leaves(tree, names, name_of) and has_both_kinds(tree, result)
-  }
+  claim if succeeds { has_both_kinds(tree, result) }
 
+  claim if succeeds { result == named_leaves(tree, names, name_of) }
   claim if succeeds {
     every name in names { is_known(tree, name, name_of) }
   }
@@ -246,6 +247,14 @@ fn find_outsiders<Value: Owned, Label: Owned>(
   var is_outsider = List.filled(tree.nodes.size, false), found = Set<Text>(), has_insider = false
   for node, value in tree.nodes {
     invariant is_outsider.size == tree.nodes.size
+
+    // These hold whatever `name_of` does.
+    invariant every other, is_so in is_outsider {
+      if is_so { other < node and degree(tree.branches, other) == 1 }
+    }
+
+    // So does this.
+    invariant found.is_empty() or any other in 0..node { is_outsider[other] }
     invariant every other, is_so in is_outsider {
       is_so
         == (other < node

@@ -48,9 +48,8 @@ pub data Rooted<Value: Owned, Label: Owned> {
 
 // Returns each node's distance from the root, by the node's number.
 pub fn Rooted.depths(self) -> List<F64> {
-  // A tree from this package always passes, but its fields are yours to change.
-  require @has_valid_links()
-
+  // Its fields are yours to change, but a tree that's as this package made it never panics here.
+  claim before has_broken_links() { not (hangs_from_root(self) and lists_parents_first(self)) }
   claim result.size == @nodes.size
   claim if hangs_from_root(self) and lists_parents_first(self) {
     result[@root] == 0.0 and every branch in @branches {
@@ -69,22 +68,16 @@ pub fn Rooted.depths(self) -> List<F64> {
       }
     }
 
-    number = @nodes[node].above else continue
-    depths[node] = depths[@branches[number].parent] + @branches[number].length
+    number = (@nodes.get(node) else has_broken_links()).above else continue
+    above = @branches.get(number) else has_broken_links()
+    depths[node] = (depths.get(above.parent) else has_broken_links()) + above.length
   }
 
   depths
 }
 
-// Each node in `preorder` exists, and so do the branch above it and that branch's parent.
-pub fn Rooted.has_valid_links(self) -> Bool {
-  claim if hangs_from_root(self) and lists_parents_first(self) { result }
-
-  @preorder.all(node => {
-    found = @nodes.get(node) else return false
-    above = found.above else return true
-    @branches.get(above) is some(branch) and 0 <= branch.parent < @nodes.size
-  })
+fn has_broken_links() -> never {
+  panic("this tree was edited to name a node or a branch that it doesn't have")
 }
 
 // A leaf can't be the root, since it would stop being a leaf.
@@ -103,7 +96,7 @@ pub fn can_root_at<Value: Owned, Label: Owned>(
 }
 
 // Returns a point that the package has worked out, in floats, to be on the branch. The prover can't
-// follow sums of lengths, so that's checked here. It's the package's only panic.
+// follow sums of lengths, so that's checked here.
 pub fn point_on<Value: Owned, Label: Owned>(
   tree: Tree<Value, Label>,
   number: Int,
@@ -118,7 +111,7 @@ pub fn point_on<Value: Owned, Label: Owned>(
   :on_branch(number, distance)
 }
 
-pub fn missed_its_branch() -> never { panic("a point that was worked out isn't on its branch") }
+fn missed_its_branch() -> never { panic("a point that was worked out isn't on its branch") }
 
 pub fn rehang<Value: Owned + Copy, Label: Owned + Copy>(
   tree: Tree<Value, Label>,
