@@ -1,6 +1,6 @@
 // Real trees mix lengths of very different sizes, where a sum can swallow a whole branch.
 import random
-import reroot
+import reroot { Candidate, Rooting }
 import ./model { graph_of, largest, standard_deviation }
 import ./rules { expect_sound_rooting }
 import ./samples { random_recipe, tree_of }
@@ -38,3 +38,62 @@ fn expect_rootings(seed: u32) {
 }
 
 test "every way of rooting copes with lengths of mixed sizes" (seed: u32) { expect_rootings(seed) }
+
+// No proof follows lengths this large, and a sum that overflowed would miss its branch and panic.
+test "every way of rooting copes with lengths that add up to the limit" (seed: u32) {
+  plain = random_recipe(seed).tree()
+  var total = 0.0
+  for branch in plain.branches { total += branch.length }
+
+  // A power of two scales every answer exactly. The total lands between 2^1022 and the limit.
+  unit = F64(1).ldexp(1023 - max(total, 1.0).frexp().1)
+  huge = random_recipe(seed).tree(unit)
+  names = [plain.nodes[graph_of(plain).leaves()[0]]]
+  expect_scaled(reroot.at_midpoint(plain), reroot.at_midpoint(huge), unit, unit)
+  expect_scaled(reroot.at_even_depths(plain), reroot.at_even_depths(huge), unit, unit)
+  expect_scaled(
+    reroot.beside_outsiders(plain, names, name => name),
+    reroot.beside_outsiders(huge, names, name => name),
+    unit,
+    1.0,
+  )
+}
+
+fn expect_scaled(plain: Rooting<Text, Int>, huge: Rooting<Text, Int>, unit: F64, score_unit: F64) {
+  expect huge.tree.depths() == plain.tree.depths().map(depth => depth * unit)
+  expect [huge.chosen] + huge.alternatives
+    == ([plain.chosen] + plain.alternatives).map(candidate => Candidate {
+      position: if candidate.position is :on_branch(number, distance) {
+        :on_branch(number, distance * unit)
+      } else {
+        candidate.position
+      },
+      score: candidate.score * score_unit,
+    })
+}
+
+test "the longest branch that's allowed is halved" {
+  limit = F64.max_value() / 2.0
+  pair = tree_of("a b", [(0, 1, limit)])
+  expect reroot.at_midpoint(pair).chosen
+    == Candidate { position: :on_branch(0, limit / 2.0), score: limit / 2.0 }
+  expect reroot.at_even_depths(pair).chosen
+    == Candidate { position: :on_branch(0, limit / 2.0), score: 0.0 }
+  expect tree_of("a b", [(0, 1, F64.from_bits(limit.bits() + 1))]) fails :too_long
+}
+
+test "a root moves onto a node from within 1e-12 of the depths around it, and no farther" {
+  // The path is 2 long, so the middle moves from up to 2e-12 away, which is half of this gap.
+  (gap, is_moved) = each((3.9e-12, true), (4.1e-12, false))
+  links = if each(true, false) {
+    [(0, 1, 1.0), (1, 2, 1.0 + gap)]
+  } else {
+    [(1, 0, 1.0), (2, 1, 1.0 + gap)]
+  }
+
+  path = tree_of("a x b", links)
+  expect (reroot.at_midpoint(path).chosen.position == :at_node(1)) == is_moved
+  expect (reroot.at_even_depths(path).chosen.position == :at_node(1)) == is_moved
+  expect (reroot.beside_outsiders(path, ["a"], name => name).chosen.position == :at_node(1))
+    == is_moved
+}
