@@ -2,7 +2,7 @@
 import ./cuts { sides_add_up }
 import ./ranking { Candidate }
 import ./rooted { Position, point_on }
-import ./rules { are_roots, covers_every_branch, is_on }
+import ./rules { are_roots, covers_every_branch }
 import ./sides { Sides, Summary, can_join, counted, summarize }
 import ./tree { Tree, rounding_slack }
 
@@ -27,16 +27,8 @@ pub fn balanced_candidates<Value: Owned, Label: Owned, S: Summary + Balanced + P
   alone = List.filled_by(tree.nodes.size, node => if tree.is_leaf(node) { leaf } else { empty })
   var candidates = List<Candidate>()
   for number, side in summarize(tree, empty, alone) {
-    invariant are_roots(tree, candidates) and candidates.size >= number
-    invariant every done in 0..number {
-      any candidate in candidates { is_on(tree, candidate.position, done) }
-    }
-
     branch = tree.branches[number]
-    prove can_join(side.from, side.to) by {
-      sides_add_up(tree, counted(alone, false), number)
-      sides_add_up(tree, counted(alone, true), number)
-    }
+    prove can_join(side.from, side.to) by { sides_add_up(tree, counted(alone, false), number) }
 
     // This may be past either end, but never past a leaf, since the depth on that side is 0.
     distance = (branch.length + (side.to.depth() - side.from.depth())) / 2.0

@@ -59,7 +59,6 @@ pub proof fn cut_has_two_sides<Value: Owned, Label: Owned>(
   branch = tree.branches[number]
   child = if tree.walk.above[branch.to] == number { branch.to } else { branch.from }
   nothing_higher_is_under(tree, child, branch.other_end(child))
-  unfold is_under(tree, child, cut)
 }
 
 proof fn nothing_higher_is_under<Value: Owned, Label: Owned>(
@@ -76,8 +75,6 @@ proof fn nothing_higher_is_under<Value: Owned, Label: Owned>(
   if tree.walk.above[high] is some(above) {
     nothing_higher_is_under(tree, low, tree.branches[above].other_end(high))
   }
-
-  if tree.walk.above[low] is some(cut) { unfold is_under(tree, high, cut) }
 }
 
 // The first branch on the way from `start` to another node.
@@ -111,14 +108,11 @@ pub proof fn one_branch_leads_there<Value: Owned, Label: Owned>(
 
   claim are_apart(tree, number, start, end) == (number == toward(tree, start, end))
 
-  unfold toward(tree, start, end)
   if tree.walk.above[end] is some(above) {
     parent = tree.branches[above].other_end(end)
-    cut_has_two_sides(tree, number, above)
     if parent != start { one_branch_leads_there(tree, start, parent, number) }
   } else {
     only_the_lower_end_is_under(tree, start, number)
-    unfold is_under(tree, end, number)
   }
 }
 
@@ -131,10 +125,7 @@ proof fn only_the_lower_end_is_under<Value: Owned, Label: Owned>(
 
   claim is_under(tree, node, number) == (tree.walk.above[node] == number)
 
-  other = tree.branches[number].other_end(node)
   cut_has_two_sides(tree, number, number)
-  unfold is_under(tree, node, number)
-  unfold is_under(tree, other, number)
 }
 
 // How many of the counted nodes are beyond the branch `cut`, as seen from `node`.
@@ -181,7 +172,6 @@ pub proof fn count_is_zero<Value: Owned, Label: Owned>(
   claim (count_beyond(tree, is_counted, node, cut) == 0)
     == every other, is_so in is_counted { not (is_so and are_apart(tree, cut, node, other)) }
 
-  unfold count_beyond(tree, is_counted, node, cut)
   if is_counted.size > 0 {
     count_is_zero(tree, is_counted[..is_counted.size - 1], node, cut)
   }
@@ -201,7 +191,6 @@ pub proof fn count_is_size<Value: Owned, Label: Owned>(
   claim count_beyond(tree, is_counted, node, cut)
     == range_list(0, is_counted.size).filter(is_kept).size
 
-  unfold count_beyond(tree, is_counted, node, cut)
   if is_counted.size > 0 {
     count_is_size(tree, is_counted[..is_counted.size - 1], node, cut, is_kept)
   }
@@ -219,8 +208,6 @@ pub proof fn sides_add_up<Value: Owned, Label: Owned>(
     == is_counted.count(is_so => is_so)
 
   cut_has_two_sides(tree, cut, cut)
-  unfold count_beyond(tree, is_counted, tree.branches[cut].from, cut)
-  unfold count_beyond(tree, is_counted, tree.branches[cut].to, cut)
   if is_counted.size > 0 { sides_add_up(tree, is_counted[..is_counted.size - 1], cut) }
 }
 
@@ -264,15 +251,9 @@ proof fn last_is_counted_once<Value: Owned, Label: Owned>(
       )
     }
 
-  unfold count_around(tree, is_counted, node, branch_count)
-  if last >= 0 {
-    unfold count_around(tree, is_counted[..last], node, branch_count)
-  }
-
   if branch_count > 0 {
     number = tree.walk.touching[node][branch_count - 1]
     last_is_counted_once(tree, is_counted, node, branch_count - 1)
-    unfold count_beyond(tree, is_counted, node, number)
     if last >= 0 and last != node { one_branch_leads_there(tree, node, last, number) }
   }
 }
@@ -289,7 +270,6 @@ pub proof fn more_branches_count_more<Value: Owned, Label: Owned>(
 
   claim count_around(tree, is_counted, node, few) <= count_around(tree, is_counted, node, many)
 
-  unfold count_around(tree, is_counted, node, many)
   if few < many {
     more_branches_count_more(tree, is_counted, node, few, many - 1)
   }

@@ -6,7 +6,7 @@ import ./cuts {
   one_branch_leads_there, toward,
 }
 import ./outsider_rules {
-  intruders_at, intrudes, is_fair_refusal, keeps_together, hangs_apart, has_both_kinds, is_known,
+  hangs_apart, has_both_kinds, intruders_at, intrudes, is_fair_refusal, is_known, keeps_together,
   named_leaves, other_leaves, sets_apart, top_branch,
 }
 import ./ranking { Candidate }
@@ -109,7 +109,6 @@ pub fn candidates<Value: Owned, Label: Owned>(
     read_tally(tree, is_outsider, place.branch, sides[place.branch])
   }
 
-  prove misplaced_count(sides[tightest.branch]) == 0
   scored(sides, places)
 }
 
@@ -246,14 +245,12 @@ fn find_outsiders<Value: Owned, Label: Owned>(
   wanted = Set.of(names)
   var is_outsider = List.filled(tree.nodes.size, false), found = Set<Text>(), has_insider = false
   for node, value in tree.nodes {
-    invariant is_outsider.size == tree.nodes.size
-
-    // These hold whatever `name_of` does.
+    // Only leaves are marked.
     invariant every other, is_so in is_outsider {
       if is_so { other < node and degree(tree.branches, other) == 1 }
     }
 
-    // So does this.
+    // An outsider has been marked if a name has been found.
     invariant found.is_empty() or any other in 0..node { is_outsider[other] }
     invariant every other, is_so in is_outsider {
       is_so
@@ -279,7 +276,6 @@ fn find_outsiders<Value: Owned, Label: Owned>(
   unknown = wanted.filter(name => not found.has(name)).map(name => Text(name))
   if not unknown.is_empty() { fail OutsiderError.unknown_names(unknown) }
   if not has_insider { fail OutsiderError.only_outsiders }
-  prove every name in names { found.has(name) }
   prove found.has(names[0])
   is_outsider
 }

@@ -9,8 +9,8 @@ import ./rules {
 }
 import ./tree { Tree }
 import ./walk {
-  Branch, Walk, degree, has_a_branch, has_ends, is_rising, is_tree, is_walk, only_one_is_dropped,
-  stays_a_tree_when_split, touches, walk_from,
+  Branch, Walk, degree, has_a_branch, has_ends, is_rising, is_tree, is_walk,
+  stays_a_tree_when_split, walk_from,
 }
 
 // A place for a root: a node that isn't a leaf, or a branch and a distance from its `from` end.

@@ -2,7 +2,7 @@
 // All of its branches divide the leaves in the same way, so it counts as one place for a root.
 part proofs/stretches
 
-import ./cuts { are_apart, cut_has_two_sides, divide_alike, one_branch_leads_there, toward }
+import ./cuts { are_apart, cut_has_two_sides, divide_alike, one_branch_leads_there }
 import ./rooted { Position, point_on }
 import ./rules { is_on, is_root }
 import ./tree { Tree, rounding_slack }
@@ -57,6 +57,8 @@ fn follow<Value: Owned, Label: Owned>(
   var node = start, number = first, length = 0.0
   for step in 0..step_limit(tree) {
     invariant touches(tree.branches, number, node)
+
+    // It's still on the same stretch.
     invariant far_end(tree, node, number) == far_end(tree, start, first)
     invariant steps_left(tree, node, number) + step < step_limit(tree)
 

@@ -1,5 +1,5 @@
 // An unrooted tree with branch lengths, and the user's data on its nodes and branches.
-import ./walk { Branch, ShapeError, Walk, degree, is_tree, is_walk, walk_from }
+import ./walk { Branch, Walk, degree, is_tree, is_walk, walk_from }
 
 // A point this close to a node, as a share of the lengths that placed it, is taken to be the node.
 // Otherwise paths of 0.1 + 0.2 and 0.3 would have their middle on a sliver made by rounding.
@@ -74,7 +74,6 @@ pub fn Tree.new(take nodes: List<Value>, take branches: List<Branch<Label>>) -> 
   // With this much room, no path's length can overflow, however its sum is rounded.
   if total_length > F64.max_value() / 2.0 { fail TreeError.too_long }
 
-  prove 0 <= branches[0].from < nodes.size
   walk = walk_from(0, nodes.size, branches) catch e {
     match e {
       :not_connected(node) => fail TreeError.not_connected(node)

@@ -43,7 +43,8 @@ pub fn walk_from<Label: Owned>(top: Int, node_count: Size, branches: [Branch<Lab
   for turn in 0..node_count {
     invariant above.size == node_count and leads_up(top, branches, above, levels)
     invariant is_under_way(top, branches, above, order, places, waiting)
-    invariant every level in levels { level <= order.size }
+
+    // This is why a connected tree is reached all over.
     invariant every branch in branches { is_followed(branch, top, above, places) }
     invariant places.count(place => place < 0) == node_count - turn
 
@@ -51,7 +52,6 @@ pub fn walk_from<Label: Owned>(top: Int, node_count: Size, branches: [Branch<Lab
     spec places[node] = order.size
     order.push(node)
     for index, number in reverse touching[node] {
-      invariant above.size == node_count and leads_up(top, branches, above, levels)
       invariant is_under_way(top, branches, above, order, places, waiting)
       invariant levels[node] < order.size and every level in levels { level <= order.size }
       invariant every branch in branches {
@@ -70,7 +70,6 @@ pub fn walk_from<Label: Owned>(top: Int, node_count: Size, branches: [Branch<Lab
     }
   }
 
-  prove waiting.is_empty()
   proof reaches_all_if_connected(top, branches, above, places)
   for node in 0..node_count {
     if node != top and above[node] is none { fail ShapeError.not_connected(node) }
@@ -99,9 +98,6 @@ fn branches_by_node<Label: Owned>(node_count: Size, branches: [Branch<Label>]) -
   for number, branch in branches {
     invariant touching.size == node_count and lists_ends(branches[..number], touching)
     invariant every node, numbers in touching { numbers.size == degree(branches[..number], node) }
-    invariant if every other in branches { other.from != other.to } {
-      every numbers in touching { is_rising(numbers) }
-    }
 
     touching[branch.from].push(number)
     touching[branch.to].push(number)

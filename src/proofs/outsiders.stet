@@ -87,13 +87,6 @@ proof fn alike_in_intruders<Value: Owned, Label: Owned>(
 
   claim intrusion_size(tree, one, is_outsider) == intrusion_size(tree, other, is_outsider)
 
-  first = is_outsider.find(true) else 0
-  prove every node in 0..tree.nodes.size {
-    if degree(tree.branches, node) == 1 {
-      are_apart(tree, one, first, node) == are_apart(tree, other, first, node)
-    }
-  }
-
   filter_same(
     range_list(0, is_outsider.size),
     node => intrudes(tree, one, is_outsider, node),
@@ -197,7 +190,5 @@ proof fn hangs_on_its_side<Value: Owned, Label: Owned>(
     parent = rooted.branches[above].parent
     hangs_on_its_side(tree, position, rooted, cut, parent)
     cut_has_two_sides(tree, cut, if above < tree.branches.size { above } else { cut })
-    unfold top_branch(rooted, node)
-    unfold top_branch(rooted, rooted.root)
   }
 }

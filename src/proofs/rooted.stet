@@ -51,8 +51,6 @@ proof fn follows_from_the_walk<Value: Owned, Label: Owned>(
     node.below.size == degree(branches, number) - if number == rooted.root { 0 } else { 1 }
   }
 
-  hangs_from_the_top(branches, walk, rooted)
-  keeps_the_order(branches, walk, rooted)
   prove every parent, node in rooted.nodes {
     is_rising(node.below)
       and node.below.size == degree(branches, parent) - (if parent == rooted.root { 0 } else { 1 })
@@ -65,26 +63,6 @@ proof fn follows_from_the_walk<Value: Owned, Label: Owned>(
   } by {
     has_its_children(branches, walk, rooted, parent)
   }
-}
-
-proof fn hangs_from_the_top<Value: Owned, Label: Owned>(
-  branches: [Branch<Label>],
-  walk: Walk,
-  rooted: Rooted<Value, Label>,
-) {
-  require is_laid_out(branches, walk, rooted)
-
-  claim hangs_from_root(rooted)
-}
-
-proof fn keeps_the_order<Value: Owned, Label: Owned>(
-  branches: [Branch<Label>],
-  walk: Walk,
-  rooted: Rooted<Value, Label>,
-) {
-  require is_laid_out(branches, walk, rooted)
-
-  claim lists_parents_first(rooted)
 }
 
 proof fn has_its_children<Value: Owned, Label: Owned>(
@@ -117,7 +95,4 @@ proof fn drops_just_one(numbers: [Int], dropped: Int?, rest: [Int]) {
   claim every number in numbers { dropped == number or rest.has(number) }
   claim rest.size
     == numbers.size - if dropped is some(number) and numbers.has(number) { 1 } else { 0 }
-
-  unfold lists_all_but(numbers, dropped, rest)
-  only_one_is_dropped(numbers, dropped)
 }

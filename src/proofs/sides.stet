@@ -67,7 +67,6 @@ proof fn one_more_branch<Value: Owned, Label: Owned, S: Summary + Plain>(
         <= count_around(tree, marks, node, numbers.size)
       and alone[node].count_of(kind) + count_around(tree, marks, node, numbers.size) <= alone.size
   } by {
-    unfold count_around(tree, counted(alone, kind), node, index + 1)
     more_branches_count_more(tree, counted(alone, kind), node, index + 1, numbers.size)
     branches_add_up(tree, counted(alone, kind), node)
   }

@@ -61,8 +61,9 @@ proof fn joined_branches_divide_alike<Value: Owned, Label: Owned>(
     }
   } by {
     one_branch_leads_there(tree, node, end, one)
+
+    // The way to `end` starts with one of the two, and not with both.
     one_branch_leads_there(tree, node, end, other)
-    prove tree.walk.touching[node].has(toward(tree, node, end))
   }
 }
 

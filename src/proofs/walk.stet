@@ -20,8 +20,6 @@ pub proof fn one_side_is_empty<Label: Owned>(branches: [Branch<Label>], is_left:
     has_no_crossing(branches, is_left)
 
   claim every side in is_left { side == is_left[0] }
-
-  unfold is_connected(is_left.size, branches)
 }
 
 // No branch runs between the nodes that were reached and the rest.
@@ -74,8 +72,6 @@ proof fn reaching_all_makes_a_tree<Label: Owned>(
       shares_side_of_top(top, branches, above, levels, is_left, node)
     }
   }
-
-  unfold is_connected(above.size, branches)
 
   pigeonhole_in_range(
     range_list(0, above.size),
@@ -142,8 +138,6 @@ pub proof fn stays_a_tree_when_split<Label: Owned>(
   } by {
     one_side_is_empty(before, is_left[..node_count])
   }
-
-  unfold is_connected(node_count + 1, after)
 }
 
 pub proof fn has_a_branch<Label: Owned>(node_count: Int, branches: [Branch<Label>], node: Int) {
@@ -153,16 +147,9 @@ pub proof fn has_a_branch<Label: Owned>(node_count: Int, branches: [Branch<Label
 
   if degree(branches, node) < 1 {
     is_left = range_list(0, node_count).map(other => other == node)
+
+    // The node would be alone on its side, with no branch across.
     one_side_is_empty(branches, is_left)
     prove is_left[node] == is_left[0] and is_left[0] == is_left[1]
   }
-}
-
-pub proof fn only_one_is_dropped(numbers: [Int], dropped: Int?) {
-  require is_rising(numbers)
-
-  claim numbers.filter(number => dropped != number).size
-    == numbers.size - if dropped is some(number) and numbers.has(number) { 1 } else { 0 }
-
-  if numbers.size > 0 { only_one_is_dropped(numbers[..numbers.size - 1], dropped) }
 }
