@@ -86,6 +86,13 @@ pub fn candidates<Value: Owned, Label: Owned>(
     }
   }
 
+  // No way to divide the leaves is left out.
+  claim if succeeds {
+    every number in 0..tree.branches.size {
+      any candidate in result { divides_like(tree, candidate.position, number) }
+    }
+  }
+
   is_outsider = find_outsiders(tree, names, name_of)
   sides = tally_sides(tree, is_outsider)
   places = stretches.all(tree)
@@ -131,6 +138,17 @@ fn scored(sides: [Sides<Tally>], places: [Stretch]) -> List<Candidate> {
   }
 
   ranked
+}
+
+// A root at the position divides the leaves as the branch `number` does.
+spec fn divides_like<Value: Owned, Label: Owned>(
+  tree: Tree<Value, Label>,
+  position: Position,
+  number: Int,
+) -> Bool {
+  any cut in 0..tree.branches.size {
+    is_root_on(tree, position, cut) and divide_alike(tree, cut, number)
+  }
 }
 
 // The position is on a branch that sets the outsiders apart.

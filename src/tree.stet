@@ -81,7 +81,7 @@ pub fn Tree.new(take nodes: List<Value>, take branches: List<Branch<Label>>) -> 
     }
   }
 
-  // allow(slow-guard): the `where` is one quick pass for each tree, and saves guards in each rooting
+  // allow(slow-guard): the `where` is tested once, and saves guards in every rooting
   Tree { nodes, branches, walk }
 }
 
