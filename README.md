@@ -62,12 +62,29 @@ Nothing recurses, and the time grows as n log n. A tree of a million nodes takes
 
 ## What's proved, and what's tested
 
-These are proved of every tree that the four calls return, for the types of data that this repository uses:
-- Every node keeps its value. Every branch joins the same two nodes with the same length and label, except that a split one becomes two, which join its ends to the root and both have its label.
-- So every label still divides the original nodes, and with them the leaves, into the same two sets (proved.stet).
-- The root is the node, or on the branch, that's reported as chosen. Every other node has one parent, going up from it leads to the root, and `above` and `below` agree with the branches. That no node or branch was left unreached is checked on every call.
+The proofs are checked here for the types of data, and the `name_of` functions, that this repository uses. Your own `stet prove` or release proves the part that the package's indexes rely on again, for your types. That takes some tens of seconds the first time.
 
-These are only tested, against slow and obvious versions on generated trees:
-- Distances between leaves are unchanged. The part that isn't proved is that a split branch's two lengths add up to exactly the original, with no rounding. A sum of floats that you make along a path can still round differently.
-- Each root is the right one, the scores and alternatives are right, the right intruders are reported, and no leaf becomes the root.
-- `preorder` and `depths()` are right, bad input is refused, and no call panics or runs forever on a valid tree.
+### Proved
+- **Input.** `Tree.new` accepts exactly the trees that have a branch and usable lengths, and keeps them as given. `at` accepts exactly the inner nodes and the points on branches.
+- **Nothing is lost.** Every node keeps its value, and an added root has none. Every branch joins the same two nodes with the same length and label, except that a split one becomes two, which join its ends to the root and both have its label.
+- **Distances.** So only the split branch could change one. Its parts are never negative. Their float sum is its length, and the first is the position's distance, each to within 1e-15 of the length plus 1e-60. That bound stops at lengths of 1e59. Above that, it's only proved that one part is the length less the distance, and the other is the length less that part.
+- **Labels.** Every label still divides the original nodes, and with them the leaves, into the same two sets (proved.stet).
+- **Leaves.** The nodes with nothing below them are exactly the original leaves. The root has at least two children, so it's never a leaf.
+- **Shape.** The root is the node, or on the branch, that's reported as chosen. Every other node has one parent, going up from it leads to the root, and `above` and `below` agree with the branches. `preorder` has each node once, after its parent. `depths()` gives the root 0, and each other node its parent's depth plus its branch's length.
+- **Ranking.** No place that the package scored has a lower score than the chosen root. The alternatives are in order of score, `at` accepts each one, and no two of them or the root are at the same node or on the same branch. There are as many as you asked for unless the places run out, and no place with a lower score is passed over. For the midpoint and even depths, every branch has a scored place on it or at one of its ends. For outsiders, every way that a branch divides the leaves has one.
+- **Outsiders.** If `beside_outsiders` succeeds, the root has two children, with all the named leaves below one and all other leaves below the other. If it fails, the reason is true, so it succeeds whenever the names are all known, and a branch divides their leaves from the rest. Intruders are leaves that weren't named. They're all the others on the outsiders' side of the reported position, and no branch has fewer. What's said here of names doesn't cover a `name_of` that has effects.
+- **No crashes or hangs.** Every loop ends, no index is out of range, and no integer overflows. That leaves the two panics below, any panic or loop in your own `name_of`, and the limits of memory and of std's lists and sets.
+
+### Checked on every call
+- A point that the package works out in floats lies on its branch. It would panic otherwise, which no test has made it do.
+- `depths()` panics if you've edited a rehung tree to name a node or a branch that it doesn't have. It's proved not to on a tree as it was returned.
+
+### Only tested
+These are compared with slow and obvious versions on generated trees, or with worked examples:
+- The scores are right and never NaN, and the place that's scored on each branch is its best. So it's only tested that the root is really the midpoint, or where depths vary least.
+- A root beside outsiders is halfway along its branch, and its alternatives' scores are right.
+- A split branch's two lengths add up to exactly the original, with no rounding, and whole paths between leaves keep their lengths. A sum of floats that you make along a path can still round differently.
+- In `preorder`, all that hangs below a node follows it directly.
+- `Tree.new` blames the right branch or node.
+
+test/large.stet roots trees of a million nodes, and test/importer.sh adds the package to a new project.
