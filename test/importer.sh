@@ -46,5 +46,8 @@ END
 
 run stet prove
 if grep -q warning said.txt; then cat said.txt; exit 1; fi
-run stet run src/main.stet
+
+# A release asks more of the package's proofs than `stet prove` does.
+run stet release
+run out/main
 grep -qxF '[2, 1, 2, 0] 0 1' said.txt && grep -qxF '[2, 1, 2, 0]' said.txt || { cat said.txt; exit 1; }
