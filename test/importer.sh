@@ -41,8 +41,18 @@ fn main() {
   })
 
   Console.print("{beside.tree.depths()}")
+
+  // So does one with a guard of its own, which the package's `must` line doesn't cover.
+  aliases = Env.args().map(arg => "{arg}") + ["first", "other"]
+  aliased = reroot.beside_outsiders(tree, ["first"], node => aliases[Int(node.name != "A")])
+  Console.print("{aliased.tree == beside.tree} {tree.is_leaf(1)}")
 }
 END
+
+# A release only checks the code that it reaches, so the program has to call every way of rooting.
+for name in $(sed -n 's/^pub fn \([a-z_]*\).*/\1/p' "$package/reroot.stet"); do
+  grep -qF "reroot.$name(" src/main.stet || { echo "nothing here calls $name"; exit 1; }
+done
 
 run stet prove
 if grep -q warning said.txt; then cat said.txt; exit 1; fi
@@ -50,4 +60,16 @@ if grep -q warning said.txt; then cat said.txt; exit 1; fi
 # A release asks more of the package's proofs than `stet prove` does.
 run stet release
 run out/main
-grep -qxF '[2, 1, 2, 0] 0 1' said.txt && grep -qxF '[2, 1, 2, 0]' said.txt || { cat said.txt; exit 1; }
+cat > expected.txt <<'END'
+[2, 1, 2, 0] 0 1
+[2, 1, 2, 0]
+true false
+END
+grep -v '^naming ' said.txt | diff expected.txt -
+
+# Users copy the README's example, so that has to be released too, and print what the README says.
+sed -n '/^```stet$/,/^```$/{/^```/!p;}' "$package/README.md" > src/main.stet
+sed -n '/^That prints:$/,/^[^ ]/s/^    //p' "$package/README.md" > expected.txt
+run stet release
+run out/main
+diff expected.txt said.txt
