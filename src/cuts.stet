@@ -38,7 +38,10 @@ pub spec fn is_under<Value: Owned, Label: Owned>(
 
   if not (0 <= node < tree.nodes.size) { return false }
   above = tree.walk.above[node] else return false
-  above == cut or is_under(tree, tree.branches[above].other_end(node), cut)
+
+  // A `proved require` leads here, so this can't call `other_end` (see AGENTS.md).
+  branch = tree.branches[above]
+  above == cut or is_under(tree, if node == branch.from { branch.to } else { branch.from }, cut)
 }
 
 spec fn level_of<Value: Owned, Label: Owned>(tree: Tree<Value, Label>, node: Int) -> Int {

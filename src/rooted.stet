@@ -141,6 +141,9 @@ pub fn rehang<Value: Owned + Copy, Label: Owned + Copy>(
   hang_from(root, values, branches, originals)
 }
 
+// A `proved require` can't call `is_finite` or `max_value` (see AGENTS.md).
+const largest_float = F64.max_value()
+
 // Puts the node `middle` on a branch. Both parts get the label, since both divide the leaves as the
 // whole branch did.
 fn split<Label: Owned + Copy>(
@@ -150,7 +153,7 @@ fn split<Label: Owned + Copy>(
   middle: Int,
 ) {
   proved require 0 <= number < branches.size
-  proved require 0.0 <= distance <= branches[number].length and branches[number].length.is_finite()
+  proved require 0.0 <= distance <= branches[number].length <= largest_float
 
   claim every node in 0..middle + 1 {
     degree(branches, node) == degree(old branches, node) + if node == middle { 2 } else { 0 }
@@ -166,7 +169,7 @@ fn split<Label: Owned + Copy>(
 // wouldn't do, since that subtraction may round. But it can only round if `far` is at least half of
 // `length`, and then subtracting `far` is exact (Sterbenz's lemma).
 fn split_length(length: F64, distance: F64) -> (F64, F64) {
-  proved require 0.0 <= distance <= length and length.is_finite()
+  proved require 0.0 <= distance <= length <= largest_float
 
   claim shares_length(length, distance, result.0, result.1)
   tested claim result.0 + result.1 == length
