@@ -65,7 +65,7 @@ Nothing recurses, and the time grows as n log n. A tree of a million nodes takes
 The proofs are checked here for the types of data, and the `name_of` functions, that this repository uses. Your own `stet prove` or release proves the part that the package's indexes rely on again, for your types. That takes some tens of seconds the first time.
 
 ### Proved
-- **Input.** `Tree.new` accepts exactly the trees that have a branch and usable lengths, and keeps them as given. `at` accepts exactly the inner nodes and the points on branches.
+- **Input.** `Tree.new` accepts exactly the trees that have a branch and usable lengths, and keeps them as given. If it refuses, the branch or node that it names has that fault. `at` accepts exactly the inner nodes and the points on branches.
 - **Nothing is lost.** Every node keeps its value, and an added root has none. Every branch joins the same two nodes with the same length and label, except that a split one becomes two, which join its ends to the root and both have its label.
 - **Distances.** So only the split branch could change one. Its parts are never negative. Their float sum is its length, and the first is the position's distance, each to within 1e-15 of the length plus 1e-60. That bound stops at lengths of 1e59. Above that, it's only proved that one part is the length less the distance, and the other is the length less that part.
 - **Labels.** Every label still divides the original nodes, and with them the leaves, into the same two sets (proved.stet).
@@ -85,6 +85,5 @@ These are compared with slow and obvious versions on generated trees, or with wo
 - A root beside outsiders is halfway along its branch, and its alternatives' scores are right.
 - A split branch's two lengths add up to exactly the original, with no rounding, and whole paths between leaves keep their lengths. A sum of floats that you make along a path can still round differently.
 - In `preorder`, all that hangs below a node follows it directly.
-- `Tree.new` blames the right branch or node.
 
 test/large.stet roots trees of a million nodes, and test/importer.sh adds the package to a new project.

@@ -1,5 +1,5 @@
 // An unrooted tree with branch lengths, and the user's data on its nodes and branches.
-import ./walk { Branch, Walk, degree, is_tree, is_walk, walk_from }
+import ./walk { Branch, Walk, degree, is_cut_off, is_on_loop, is_tree, is_walk, walk_from }
 
 // A point this close to a node, as a share of the lengths that placed it, is taken to be the node.
 // Otherwise paths of 0.1 + 0.2 and 0.3 would have their middle on a sliver made by rounding.
@@ -55,6 +55,8 @@ pub fn Tree.new(take nodes: List<Value>, take branches: List<Branch<Label>>) -> 
     identical(result.nodes, old nodes) and identical(result.branches, old branches)
   }
 
+  claim if fails error { is_fair_blame(nodes.size, branches, error) }
+
   if branches.is_empty() { fail TreeError.no_branches }
   var total_length = 0.0
   for number, branch in branches {
@@ -83,6 +85,24 @@ pub fn Tree.new(take nodes: List<Value>, take branches: List<Branch<Label>>) -> 
 
   // allow(slow-guard): the `where` is tested once, and saves guards in every rooting
   Tree { nodes, branches, walk }
+}
+
+// The branch or the node that a refusal names has the fault that it's said to have.
+spec fn is_fair_blame<Label: Owned>(
+  node_count: Int,
+  branches: [Branch<Label>],
+  error: TreeError,
+) -> Bool {
+  match error {
+    :no_branches => branches.is_empty()
+    :unknown_end(number) => branches.get(number) is some(branch)
+      and not (0 <= branch.from < node_count and 0 <= branch.to < node_count)
+    :bad_length(number) => branches.get(number) is some(branch)
+      and not (branch.length >= 0.0 and branch.length.is_finite())
+    :too_long => length_of(branches, branches.size) > F64.max_value() / 2.0
+    :not_connected(node) => is_cut_off(node_count, branches, 0, node)
+    :closes_loop(number) => is_on_loop(node_count, branches, number)
+  }
 }
 
 spec fn has_usable_lengths<Label: Owned>(branches: [Branch<Label>]) -> Bool {

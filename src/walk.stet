@@ -31,6 +31,8 @@ pub fn walk_from<Label: Owned>(top: Int, node_count: Size, branches: [Branch<Lab
 
   claim succeeds == is_tree(node_count, branches)
   claim if succeeds { is_walk(top, node_count, branches, result) }
+  claim if fails :not_connected(node) { is_cut_off(node_count, branches, top, node) }
+  claim if fails :closes_loop(number) { is_on_loop(node_count, branches, number) }
   claim never panics
   claim terminates
 
@@ -78,6 +80,7 @@ pub fn walk_from<Label: Owned>(top: Int, node_count: Size, branches: [Branch<Lab
   proof reaching_all_makes_a_tree(top, branches, above, levels)
   for number, branch in branches {
     if above[branch.from] != number and above[branch.to] != number {
+      proof unused_is_on_loop(top, branches, above, levels, number)
       fail ShapeError.closes_loop(number)
     }
   }
@@ -138,6 +141,48 @@ pub spec fn is_connected<Label: Owned>(node_count: Int, branches: [Branch<Label>
 
 pub spec fn has_no_crossing<Label: Owned>(branches: [Branch<Label>], is_left: [Bool]) -> Bool {
   every branch in branches { is_left.get(branch.from) == is_left.get(branch.to) }
+}
+
+// The two nodes can be put on different sides, with no branch between the sides.
+pub spec fn is_cut_off<Label: Owned>(
+  node_count: Int,
+  branches: [Branch<Label>],
+  one: Int,
+  other: Int,
+) -> Bool {
+  opaque
+
+  0 <= one < node_count and 0 <= other < node_count and any is_left: List<Bool> {
+    is_left.size == node_count
+      and has_no_crossing(branches, is_left)
+      and is_left[one] != is_left[other]
+  }
+}
+
+// The ends of the branch `spare` are joined without it: if no other branch runs between two sides,
+// then nor does this one.
+pub spec fn is_on_loop<Label: Owned>(
+  node_count: Int,
+  branches: [Branch<Label>],
+  spare: Int,
+) -> Bool {
+  opaque
+
+  0 <= spare < branches.size and every is_left: List<Bool> {
+    if is_left.size == node_count and has_no_other_crossing(branches, spare, is_left) {
+      has_no_crossing(branches, is_left)
+    }
+  }
+}
+
+spec fn has_no_other_crossing<Label: Owned>(
+  branches: [Branch<Label>],
+  spare: Int,
+  is_left: [Bool],
+) -> Bool {
+  every number, branch in branches {
+    number == spare or is_left.get(branch.from) == is_left.get(branch.to)
+  }
 }
 
 // The walk has reached every node from `top`, and has gone down every branch.

@@ -39,11 +39,42 @@ proof fn reaches_all_if_connected<Label: Owned>(
     every node in 0..above.size { is_reached(node, top, above) }
   }
 
+  claim every node in 0..above.size {
+    is_reached(node, top, above) or is_cut_off(above.size, branches, top, node)
+  }
+
   is_left = places.map(place => place >= 0)
+  prove has_no_crossing(branches, is_left)
+  prove every node in 0..above.size { is_left[node] == is_reached(node, top, above) }
   if is_connected(above.size, branches) {
     one_side_is_empty(branches, is_left)
     prove is_left[top]
     prove every node in 0..above.size { is_left[node] }
+  }
+}
+
+// Both ends of a branch that the walk didn't use are joined to the top by those that it did.
+proof fn unused_is_on_loop<Label: Owned>(
+  top: Int,
+  branches: [Branch<Label>],
+  above: [Int?],
+  levels: [Int],
+  spare: Int,
+) {
+  require has_ends(above.size, branches), leads_up(top, branches, above, levels)
+  require every node in 0..above.size { is_reached(node, top, above) }
+  require 0 <= spare < branches.size
+  require above[branches[spare].from] != spare, above[branches[spare].to] != spare
+
+  claim is_on_loop(above.size, branches, spare)
+
+  prove every is_left: List<Bool> {
+    if is_left.size == above.size and has_no_other_crossing(branches, spare, is_left) {
+      has_no_crossing(branches, is_left)
+    }
+  } by {
+    shares_side_of_top(top, branches, above, levels, is_left, branches[spare].from)
+    shares_side_of_top(top, branches, above, levels, is_left, branches[spare].to)
   }
 }
 
@@ -104,7 +135,11 @@ proof fn shares_side_of_top<Label: Owned>(
   node: Int,
 ) {
   require leads_up(top, branches, above, levels), is_reached(node, top, above)
-  require is_left.size == above.size, has_no_crossing(branches, is_left)
+  require is_left.size == above.size
+  require every number, branch in branches {
+    if above.has(some(number)) { is_left.get(branch.from) == is_left.get(branch.to) }
+  }
+
   decreases levels[node]
 
   claim is_left[node] == is_left[top]
