@@ -72,7 +72,7 @@ The proofs are checked here for the types of data, and the `name_of` functions, 
 - **Leaves.** The nodes with nothing below them are exactly the original leaves. The root has at least two children, so it's never a leaf.
 - **Shape.** The root is the node, or on the branch, that's reported as chosen. Every other node has one parent, going up from it leads to the root, and `above` and `below` agree with the branches. `preorder` has each node once, after its parent. `depths()` gives the root 0, and each other node its parent's depth plus its branch's length.
 - **Ranking.** No place that the package scored has a lower score than the chosen root. The alternatives are in order of score, `at` accepts each one, and no two of them or the root are at the same node or on the same branch. There are as many as you asked for unless the places run out, and no place with a lower score is passed over. For the midpoint and even depths, every branch has a scored place on it or at one of its ends. For outsiders, every way that a branch divides the leaves has one.
-- **Outsiders.** If `beside_outsiders` succeeds, the root has two children, with all the named leaves below one and all other leaves below the other. If it fails, the reason is true, so it succeeds whenever the names are all known, and a branch divides their leaves from the rest. Intruders are leaves that weren't named. They're all the others on the outsiders' side of the reported position, and no branch has fewer. What's said here of names doesn't cover a `name_of` that has effects.
+- **Outsiders.** If `beside_outsiders` succeeds, the root has two children, with all the named leaves below one and all other leaves below the other. If it fails, the reason is true, so it succeeds whenever the names are all known, and a branch divides their leaves from the rest. Intruders are leaves that weren't named. They're all the others on the outsiders' side of the reported position, and no branch has fewer. Each alternative's score is how many leaves it puts on the wrong side. What's said here of names doesn't cover a `name_of` that has effects.
 - **No crashes or hangs.** Every loop ends, no index is out of range, and no integer overflows. That leaves the two panics below, any panic or loop in your own `name_of`, and the limits of memory and of std's lists and sets.
 
 ### Checked on every call
@@ -81,8 +81,8 @@ The proofs are checked here for the types of data, and the `name_of` functions, 
 
 ### Only tested
 These are compared with slow and obvious versions on generated trees, or with worked examples:
-- The scores are right and never NaN, and the place that's scored on each branch is its best. So it's only tested that the root is really the midpoint, or where depths vary least.
-- A root beside outsiders is halfway along its branch, and its alternatives' scores are right.
+- For the midpoint and even depths, the scores are right and never NaN, and the place that's scored on each branch is its best. So it's only tested that the root is really the midpoint, or where depths vary least.
+- A root beside outsiders is halfway along its branch, and no two of its alternatives divide the leaves alike.
 - A split branch's two lengths add up to exactly the original, with no rounding, and whole paths between leaves keep their lengths. A sum of floats that you make along a path can still round differently.
 - In `preorder`, all that hangs below a node follows it directly.
 

@@ -7,7 +7,9 @@ must terminate
 
 import ./src/even_depths
 import ./src/midpoint
-import ./src/outsider_rules { hangs_apart, has_both_kinds, is_fair_refusal, is_known, named_leaves }
+import ./src/outsider_rules {
+  hangs_apart, has_both_kinds, have_true_scores, is_fair_refusal, is_known, named_leaves,
+}
 import ./src/outsiders
 import ./src/ranking
 import ./src/rooted
@@ -71,6 +73,8 @@ pub fn beside_outsiders<Value: Owned + Copy, Label: Owned + Copy>(
   claim if succeeds {
     has_both_kinds(tree, is_outsider) and every name in names { is_known(tree, name, name_of) }
   }
+
+  claim if succeeds { have_true_scores(tree, result.alternatives, is_outsider) }
 
   // It only fails for a reason that's true. Intruders are leaves that weren't named, and as few as
   // can be, and they're only reported if no branch sets the outsiders apart.

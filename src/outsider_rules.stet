@@ -1,6 +1,7 @@
 // The terms that the claims about outsiders are written in.
-import ./cuts { are_apart }
+import ./cuts { are_apart, count_beyond }
 import ./outsiders { Intrusion, OutsiderError }
+import ./ranking { Candidate }
 import ./rooted { Rooted }
 import ./rules { hangs_from_root }
 import ./stretches { is_root_on }
@@ -71,6 +72,36 @@ pub spec fn sets_apart<Value: Owned, Label: Owned>(
       }
     }
   }
+}
+
+// Each candidate is on a branch, and its score is how many leaves that puts on the wrong side.
+pub spec fn have_true_scores<Value: Owned, Label: Owned>(
+  tree: Tree<Value, Label>,
+  candidates: [Candidate],
+  is_outsider: [Bool],
+) -> Bool {
+  every candidate in candidates {
+    any cut in 0..tree.branches.size {
+      is_root_on(tree, candidate.position, cut)
+        and candidate.score == F64(misplaced_by(tree, cut, is_outsider))
+    }
+  }
+}
+
+// The outsiders on one side of the branch `cut` and the rest on the other, whichever way is fewer.
+pub spec fn misplaced_by<Value: Owned, Label: Owned>(
+  tree: Tree<Value, Label>,
+  cut: Int,
+  is_outsider: [Bool],
+) -> Int {
+  require 0 <= cut < tree.branches.size
+
+  ends = tree.branches[cut]
+  is_other = other_leaves(tree, is_outsider)
+  min(
+    count_beyond(tree, is_outsider, ends.from, cut) + count_beyond(tree, is_other, ends.to, cut),
+    count_beyond(tree, is_outsider, ends.to, cut) + count_beyond(tree, is_other, ends.from, cut),
+  )
 }
 
 // Some leaf has this name.

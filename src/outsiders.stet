@@ -6,8 +6,8 @@ import ./cuts {
   one_branch_leads_there, toward,
 }
 import ./outsider_rules {
-  hangs_apart, has_both_kinds, intruders_at, intrudes, is_fair_refusal, is_known, keeps_together,
-  named_leaves, other_leaves, sets_apart, top_branch,
+  hangs_apart, has_both_kinds, have_true_scores, intruders_at, intrudes, is_fair_refusal, is_known,
+  keeps_together, named_leaves, other_leaves, sets_apart, top_branch,
 }
 import ./ranking { Candidate }
 import ./rooted { Position, Rooted }
@@ -86,6 +86,10 @@ pub fn candidates<Value: Owned, Label: Owned>(
     }
   }
 
+  claim if succeeds {
+    have_true_scores(tree, result, named_leaves(tree, names, name_of))
+  }
+
   // No way to divide the leaves is left out.
   claim if succeeds {
     every number in 0..tree.branches.size {
@@ -125,6 +129,7 @@ fn scored(sides: [Sides<Tally>], places: [Stretch]) -> List<Candidate> {
   claim result.size == places.size
   claim every index, place in places {
     identical(result[index].position, place.middle)
+      and result[index].score == F64(misplaced_count(sides[place.branch]))
       and result[index].score >= 0.0
       and (result[index].score == 0.0) == (misplaced_count(sides[place.branch]) == 0)
   }
