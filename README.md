@@ -50,7 +50,7 @@ demo/main.stet is a longer program, which draws a tree from each kind of root.
 
 Each returns a `Rooting`, with the rehung `tree`, the `chosen` position and its score, and up to three `alternatives`, best first. Pass `alternatives: n` for another number. `at(tree, position)` hangs the tree from one of those, or from any position of your own: `:at_node(node)`, or `:on_branch(branch, distance)` measured from the branch's `from` end.
 
-`Tree.new` fails unless the branches join all the nodes with no loop, and every length is finite and not negative. `beside_outsiders` fails if a name matches no leaf, or if no single branch divides the outsiders from the rest. In that case `:intruders(…)` has the fewest leaves that would have to join them, and where the root would then be.
+`Tree.new` fails unless the branches join all the nodes with no loop, and every length is finite and not negative. `beside_outsiders` only calls `name_of` on leaves, so inner nodes need no names. It fails if a name matches no leaf, or if no single branch divides the outsiders from the rest. In that case `:intruders(…)` has the fewest leaves that would have to join them, and where the root would then be.
 
 ## The rehung tree
 
@@ -84,6 +84,7 @@ These are compared with slow and obvious versions on generated trees, or with wo
 - For the midpoint and even depths, the scores are right and never NaN, and the place that's scored on each branch is its best. So it's only tested that the root is really the midpoint, or where depths vary least.
 - A root beside outsiders is halfway along its branch, and no two of its alternatives divide the leaves alike.
 - A split branch's two lengths add up to exactly the original, with no rounding, and whole paths between leaves keep their lengths. A sum of floats that you make along a path can still round differently.
+- `name_of` is only called on leaves.
 - In `preorder`, all that hangs below a node follows it directly.
 
 test/large.stet roots trees of a million nodes, and test/importer.sh adds the package to a new project.

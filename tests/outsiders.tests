@@ -40,6 +40,22 @@ test "a name stands for every leaf that has it" {
   expect rooting.chosen.position == :on_branch(4, 2.0)
 }
 
+test "only leaves are asked for a name, since inner nodes often have none" (
+  recipe: Recipe,
+  mask: u16,
+) {
+  tree = recipe.tree()
+  leaves = graph_of(tree).leaves()
+  names = names_of(leaves.filter(leaf => ((mask >> leaf) & 1) == 1))
+  var asked = Set<Text>()
+  _ = reroot.beside_outsiders(tree, names, name => {
+    asked.add(name)
+    name
+  }) catch _ {}
+
+  expect asked.has_all(Set.of(names)) and Set.of(names_of(leaves)).has_all(asked)
+}
+
 test "the leaves that keep the outsiders apart are reported" {
   tree = tree_of("a b c d e x y z", [
     (0, 5, 1.0),
