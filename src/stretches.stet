@@ -56,6 +56,7 @@ fn follow<Value: Owned, Label: Owned>(
 
   var node = start, number = first, length = 0.0
   for step in 0..step_limit(tree) {
+    // It leaves each node by one of that node's branches.
     invariant touches(tree.branches, number, node)
 
     // It's still on the same stretch.

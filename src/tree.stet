@@ -60,6 +60,7 @@ pub fn Tree.new(take nodes: List<Value>, take branches: List<Branch<Label>>) -> 
   if branches.is_empty() { fail TreeError.no_branches }
   var total_length = 0.0
   for number, branch in branches {
+    // The total is the one that the claims speak of, rounding and all.
     invariant identical(total_length, length_of(branches, number))
 
     if not (0 <= branch.from < nodes.size and 0 <= branch.to < nodes.size) {
