@@ -73,11 +73,12 @@ The proofs are checked here for the types of data, and the `name_of` functions, 
 - **Shape.** The root is the node, or on the branch, that's reported as chosen. Every other node has one parent, going up from it leads to the root, and `above` and `below` agree with the branches. `preorder` has each node once, after its parent. `depths()` gives the root 0, and each other node its parent's depth plus its branch's length.
 - **Ranking.** No place that the package scored has a lower score than the chosen root. The alternatives are in order of score, `at` accepts each one, and no two of them or the root are at the same node or on the same branch. There are as many as you asked for unless the places run out, and no place with a lower score is passed over. For the midpoint and even depths, every branch has a scored place on it or at one of its ends. For outsiders, every way that a branch divides the leaves has one.
 - **Outsiders.** If `beside_outsiders` succeeds, the root has two children, with all the named leaves below one and all other leaves below the other. If it fails, the reason is true, so it succeeds whenever the names are all known, and a branch divides their leaves from the rest. Intruders are leaves that weren't named. They're all the others on the outsiders' side of the reported position, and no branch has fewer. Each alternative's score is how many leaves it puts on the wrong side. What's said here of names doesn't cover a `name_of` that has effects.
-- **No crashes or hangs.** Every loop ends, no index is out of range, and no integer overflows. That leaves the two panics below, any panic or loop in your own `name_of`, and the limits of memory and of std's lists and sets.
+- **No crashes or hangs.** Every loop ends, no index is out of range, and no integer overflows. That leaves the three checks below, any panic or loop in your own `name_of`, and the limits of memory and of std's lists and sets.
 
 ### Checked on every call
 - A point that the package works out in floats lies on its branch. It would panic otherwise, which no test has made it do.
-- `depths()` panics if you've edited a rehung tree to name a node or a branch that it doesn't have. It's proved not to on a tree as it was returned.
+- `depths()` panics if you've edited a `preorder`, an `above` or a `parent` that it follows to name something that doesn't exist. It notices no other edit, and may then give wrong depths. It's proved not to panic on a tree as it was returned.
+- `is_leaf` panics if you give it a number that isn't a node's.
 
 ### Only tested
 These are compared with slow and obvious versions on generated trees, or with worked examples:
@@ -87,4 +88,4 @@ These are compared with slow and obvious versions on generated trees, or with wo
 - `name_of` is only called on leaves.
 - In `preorder`, all that hangs below a node follows it directly.
 
-test/large.stet roots trees of a million nodes, and test/importer.sh adds the package to a new project.
+test/large.stet roots trees of a million nodes, and test/importer.sh adds the package to a new project, and releases programs there, including the example above.

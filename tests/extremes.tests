@@ -82,7 +82,7 @@ test "the longest branch that's allowed is halved" {
   expect tree_of("a b", [(0, 1, F64.from_bits(limit.bits() + 1))]) fails :too_long
 }
 
-test "a root moves onto a node from within 1e-12 of the depths around it, and no farther" {
+test "a root on a path moves onto a node from within 1e-12 of the depths, and no farther" {
   // The path is 2 long, so the middle moves from up to 2e-12 away, which is half of this gap.
   (gap, is_moved) = each((3.9e-12, true), (4.1e-12, false))
   links = if each(true, false) {
@@ -96,4 +96,18 @@ test "a root moves onto a node from within 1e-12 of the depths around it, and no
   expect (reroot.at_even_depths(path).chosen.position == :at_node(1)) == is_moved
   expect (reroot.beside_outsiders(path, ["a"], name => name).chosen.position == :at_node(1))
     == is_moved
+}
+
+// A deviation that isn't 0 is flat around its lowest point, so scores can't place it as finely.
+test "a most even point among uneven leaves is told from a node that's 1e-7 away" {
+  tree = tree_of("x y a b z c d", [
+    (0, 1, 1.0),
+    (1, 2, 1.0),
+    (1, 3, 3.0),
+    (0, 4, 1.0 + 2e-7),
+    (4, 5, 1.0),
+    (4, 6, 3.0),
+  ])
+  expect reroot.at_even_depths(tree).chosen.position is :on_branch(3, distance)
+    and (distance - 1e-7).abs() <= 1e-15
 }
