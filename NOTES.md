@@ -1,11 +1,8 @@
 # Notes
 
 ## Open questions about the spec
-- **Which alternative roots are "closest"?** We take it to mean the runners-up by the measure that chose the root, and not the places nearest to it in the tree. For the midpoint these are the same.
-- **May a length be negative?** Neighbor joining sometimes gives one. A tree that has one is refused, with the branch's number, since a path then has no one middle, and setting it to zero would change distances without the user knowing.
-- **Should a former root be removed?** The spec's input is unrooted, so a node with just two branches is kept like any other. Removing it would lose its data, and one of two labels.
-- **Which leaves are the intruders?** We take the branch that has all the outsiders on one side with the fewest other leaves, and report those other leaves. So one stray outsider deep among the rest makes many intruders. And if outsiders hang from a node with many branches, all of its other branches but the largest are blamed, though pulling that node apart would divide the outsiders from the rest.
-- **Is a root close enough if it's only off by rounding?** We take it to be, and work in plain floats. So a middle that's exactly at a node can split off a sliver, of about 1e-11 of a path of a million branches. And a most even point within about 1e-8 of a node, relative to the depths, can tie with that node and lose. The alternative is to carry each sum in two floats.
+- **Is a label in square brackets spelled like any other?** We take it to be. So `a:3['two words']` is read and written with its quotes, and `a:3[two words]` is refused, since it could be a label or a comment. The alternative is to take all that's between the brackets as the label.
+- **Do quotes let a label in square brackets begin with `&`?** We take it that they don't. So `a:3['&x']` holds a comment, and writing a label that would have to go there is refused.
 
 ## Rules that must always hold
 1. Rerooting never changes the distance between any two leaves.
@@ -15,8 +12,16 @@
 5. If no single branch divides the outsiders from the rest, I'm told which leaves intrude, and I get no tree that pretends otherwise.
 6. The alternatives are different roots, in order, and no better one was passed over.
 7. What isn't a tree with usable lengths is refused, and never repaired behind my back.
+8. From the Newick text that I give to the text that I get, every label separates the same two sets of leaves, wherever the root is put.
+9. What's written reads back, in the same style, as the same tree, with the same names, labels and exact lengths. What couldn't is refused.
+10. No text makes reading crash or hang.
 
 ## Other rules that a user would notice
+- The closest alternatives are the runners-up by the measure that chose the root, and not the places nearest to it in the tree. For the midpoint these are the same.
+- A tree with a negative length is refused.
+- A node with just two branches is kept like any other. Only a former root at the top of a Newick tree can be removed, as it's read, and only if the caller asks.
+- The intruders are the other leaves on the outsiders' side of the branch that has all the outsiders on one side with the fewest others. So one stray outsider deep among the rest makes many intruders. And if outsiders hang from a node with many branches, all of its other branches but the largest are blamed.
+- A root is worked out in plain floats, and may be off by rounding. So a middle that's exactly at a node can split off a sliver, of about 1e-11 of a path of a million branches. And a most even point within about 1e-8 of a node, relative to the depths, can tie with that node and lose.
 - A tree needs at least one branch, and its lengths may add up to at most half of the largest float.
 - A root that works out in floats to be within 1e-12 of an inner node, relative to the depths around it, is put on that node. So rounding doesn't split off a sliver, unless a path has many thousands of branches. For outsiders, that's only a node with two branches, and it's relative to the length that's halved.
 - Ties between roots, and between equally small sets of intruders, are settled by how the nodes and branches are numbered, so the same input always gives the same answer.
@@ -27,3 +32,10 @@
 - `at` refuses a leaf as the root. Given a position on a branch, it always splits that branch, even at one of its ends.
 - A split may be moved by one rounding of the branch's length, so that the parts add up exactly.
 - A label is never changed, even if its branch now points the other way. A label with a direction can be flipped by comparing `parent` with the original's `from`.
+- In Newick, white space is whatever Unicode calls so, such as a no-break space. A line ends at a line feed, and a column counts characters.
+- A length may have a sign, and needs digits on only one side of its point. It's read as the nearest float. It's written with an exponent if it's below 1e-6 or at least 1e21, and -0 is written as 0.
+- Only the first square brackets after a length can hold a label, so `a:3[&x][100]` has none. The same label given twice for one branch counts once.
+- The top's length and label have to be well formed, but that length may be negative or too large.
+- A negative length is refused even if removing the former root would add it to a larger one.
+- A refusal of a whole tree points to where that tree begins. That's for too few children at the top, too much length in all, or two labels on a joined branch.
+- Writing follows each node's `below`, so it shows your edits to a rehung tree, and refuses those that leave no tree that could be read.
