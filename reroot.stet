@@ -7,6 +7,8 @@ must terminate
 
 import ./src/even_depths
 import ./src/midpoint
+import ./src/newick_reading
+import ./src/newick_tokens
 import ./src/outsider_rules {
   hangs_apart, has_both_kinds, have_true_scores, is_fair_refusal, is_known, named_leaves,
 }
@@ -31,6 +33,10 @@ pub type Rooting<Value: Owned, Label: Owned> = ranking.Rooting<Value, Label>
 
 pub type OutsiderError = outsiders.OutsiderError
 pub type Intrusion = outsiders.Intrusion
+
+pub type Style = newick_tokens.Style
+pub type ReadError = newick_tokens.ReadError
+pub type ReadProblem = newick_tokens.ReadProblem
 
 // How many runners-up are returned, unless you ask for another number.
 pub const default_alternatives = 3
@@ -120,4 +126,10 @@ pub fn at<Value: Owned + Copy, Label: Owned + Copy>(
 
   if not rooted.can_root_at(tree, position) { fail BadPosition { position } }
   rooted.rehang(tree, position)
+}
+
+// Returns the trees in a Newick text, in order. A node's value is its name, and a name or a label
+// that's empty means none. Nodes are numbered in the order they begin, so the top is node 0.
+pub fn read_newick(text: Str, style: Style) -> List<Tree<Text, Text>> fails ReadError {
+  newick_reading.read_trees(text, style)
 }

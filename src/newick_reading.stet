@@ -1,0 +1,124 @@
+// Reads Newick trees. Each label is put on its branch as it's read, so rooting can't misplace it.
+import scan { Scanner }
+import ./newick_tokens {
+  ReadError, ReadProblem, Style, eat_mark, read_bracketed_label, read_number, read_word, refusal,
+  skip_blanks,
+}
+import ./tree { Tree }
+import ./walk { Branch }
+
+// A tree as far as it's been read. Nodes are numbered in the order they begin, so the top is 0, and
+// branch n leads down to node n + 1. That's the way back up too, so reading needs no stack.
+type Draft { names: List<Text>, branches: List<Branch<Text>> }
+  claim @names.size == @branches.size + 1
+  claim every number, branch in @branches { 0 <= branch.from <= number and branch.to == number + 1 }
+
+pub fn read_trees(text: Str, style: Style) -> List<Tree<Text, Text>> fails ReadError {
+  var scanner = scan.new(text), trees = List<Tree<Text, Text>>()
+  loop {
+    decreases scanner.remaining()
+
+    start = skip_blanks(edit scanner)
+    if scanner.is_at_end() {
+      if trees.is_empty() { fail refusal(scanner, start, :no_tree) }
+      return trees
+    }
+
+    draft = read_draft(edit scanner, style)
+    if draft.branches.count(branch => branch.from == 0) < 2 {
+      fail refusal(scanner, start, :too_few_children)
+    }
+
+    tree = Tree.new(draft.names, draft.branches) catch e {
+      if e is not :too_long { never }
+      fail refusal(scanner, start, :too_long)
+    }
+
+    trees.push(tree)
+  }
+}
+
+// Reads one tree, and its semicolon.
+fn read_draft(edit scanner: Scanner, style: Style) -> Draft fails ReadError {
+  claim if succeeds { scanner.remaining() < old scanner.remaining() }
+
+  // A node is closed once its children have been read.
+  var draft = Draft { names: [""], branches: [] }, node = 0, is_closed = false
+  loop {
+    decreases scanner.remaining()
+
+    if not is_closed and eat_mark(edit scanner, "(") {
+      node = draft.add_child(node)
+      continue
+    }
+
+    _ = skip_blanks(edit scanner)
+    word = read_word(edit scanner)
+    is_label = is_closed and style == :supports
+    if not is_label { draft.names[node] = word }
+    if node == 0 { break }
+
+    (length, label) = read_branch(edit scanner, if is_label { word } else { "" })
+    parent = draft.branches[node - 1].from
+    draft.branches[node - 1] = Branch { from: parent, to: node, length, label }
+
+    is_closed = eat_mark(edit scanner, ")")
+    if is_closed {
+      node = parent
+    } else if scanner.eat(",") {
+      node = draft.add_child(parent)
+    } else {
+      fail refusal(scanner, scanner.offset(), :expected("a comma or a closing parenthesis"))
+    }
+  }
+
+  // The top has no branch for these to belong to.
+  if eat_mark(edit scanner, ":") {
+    _ = skip_blanks(edit scanner)
+    _ = read_number(edit scanner)
+    _ = read_bracketed_label(edit scanner)
+  }
+
+  if not eat_mark(edit scanner, ";") {
+    fail refusal(scanner, scanner.offset(), :expected("a semicolon"))
+  }
+
+  draft
+}
+
+// Returns the new node. Its branch gets a length and a label when the node ends.
+fn Draft.add_child(edit self, parent: Int) -> Int {
+  proved require 0 <= parent < @names.size
+
+  child = @names.size
+  @names.push("")
+  @branches.push(Branch { from: parent, to: child, length: 0.0, label: "" })
+  child
+}
+
+// Returns a branch's length and label. `support` is the label that came before them, if any.
+fn read_branch(edit scanner: Scanner, support: Str) -> (F64, Text) fails ReadError {
+  claim scanner.remaining() <= old scanner.remaining()
+
+  if not eat_mark(edit scanner, ":") {
+    is_over = scanner.peek() is some(',' | ')')
+    reason: ReadProblem = if is_over { :missing_length } else { :expected("a colon and a length") }
+    fail refusal(scanner, scanner.offset(), reason)
+  }
+
+  start = skip_blanks(edit scanner)
+  length = read_number(edit scanner) else fail refusal(scanner, start, :bad_length)
+  if not (length >= 0.0 and length.is_finite()) { fail refusal(scanner, start, :bad_length) }
+
+  end = scanner.offset()
+  bracketed = read_bracketed_label(edit scanner)
+  label =
+    one_label(support, bracketed) else fail refusal(scanner, end, :two_labels(support, bracketed))
+
+  (length, label)
+}
+
+// Returns the label that either is, or none if they're two different ones.
+fn one_label(one: Str, other: Str) -> Text? {
+  if one.is_empty() { other } else if other.is_empty() or other == one { one } else { none }
+}

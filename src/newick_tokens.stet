@@ -1,0 +1,133 @@
+// The smallest parts of a Newick text: words, lengths, and what's skipped between them. A word is a
+// name or a label, and an empty one means none.
+import scan { Scanner }
+
+// What the text after a closing parenthesis means: the label of the branch above that node, or the
+// node's name.
+pub type Style = supports | names
+
+// Why a text is refused.
+pub type ReadProblem =
+  | no_tree
+  | expected(Text)
+  | unclosed_quote
+  | unclosed_bracket
+  | missing_length
+  | bad_length
+  | too_long
+  | too_few_children
+  | two_labels(Text, Text)
+
+// Lines and columns count from 1, and a column counts characters.
+pub data ReadError { reason: ReadProblem, line: Int, column: Int }
+
+ReadError is Shown {
+  fn text(self) -> Text {
+    reason = match @reason {
+      :no_tree => "the text has no tree"
+      :expected(what) => "expected {what}"
+      :unclosed_quote => "this quote is never closed"
+      :unclosed_bracket => "this square bracket is never closed"
+      :missing_length => "a branch needs a length"
+      :bad_length => "this length is negative or too large for a float"
+      :too_long => "this tree's lengths add up to more than half of the largest float"
+      :too_few_children => "the top of a tree needs at least two children"
+      :two_labels(one, other) => "one branch has two labels, {one} and {other}"
+    }
+
+    "line {@line}, column {@column}: {reason}"
+  }
+}
+
+pub fn refusal(scanner: Scanner, offset: Size, take reason: ReadProblem) -> ReadError {
+  position = scan.position(scanner.text, offset)
+  ReadError { reason, line: position.line, column: position.column }
+}
+
+fn needs_quotes(char: Char) -> Bool {
+  char.is_space() or char is '(' | ')' | '[' | ']' | '\'' | ':' | ';' | ','
+}
+
+// Skips white space and comments, and returns the offset of what follows them.
+pub fn skip_blanks(edit scanner: Scanner) -> Size fails ReadError {
+  claim scanner.remaining() <= old scanner.remaining()
+
+  loop {
+    decreases scanner.remaining()
+
+    skip_spaces(edit scanner)
+    start = scanner.offset()
+    if not scanner.eat("[") { return start }
+    _ = scanner.eat_until(']')
+    if not scanner.eat("]") { fail refusal(scanner, start, :unclosed_bracket) }
+  }
+}
+
+fn skip_spaces(edit scanner: Scanner) {
+  claim scanner.remaining() <= old scanner.remaining()
+
+  _ = scanner.eat_chars_while(char => char.is_space())
+}
+
+// Skips blanks, and then `mark` if it comes next.
+pub fn eat_mark(edit scanner: Scanner, mark: Str) -> Bool fails ReadError {
+  claim scanner.remaining() <= old scanner.remaining()
+  claim if succeeds and result { scanner.remaining() <= old scanner.remaining() - mark.size }
+
+  _ = skip_blanks(edit scanner)
+  scanner.eat(mark)
+}
+
+pub fn read_word(edit scanner: Scanner) -> Text fails ReadError {
+  claim scanner.remaining() <= old scanner.remaining()
+
+  start = scanner.offset()
+  if not scanner.eat("'") {
+    return scanner.eat_chars_while(char => not needs_quotes(char))
+  }
+
+  var word = ""
+  loop {
+    decreases scanner.remaining()
+
+    word.add(scanner.eat_until('\''))
+    if not scanner.eat("'") { fail refusal(scanner, start, :unclosed_quote) }
+    if not scanner.eat("'") { return word }
+    word.push('\'')
+  }
+}
+
+// Returns none for a number that's too large for a float.
+pub fn read_number(edit scanner: Scanner) -> F64? fails ReadError {
+  claim scanner.remaining() <= old scanner.remaining()
+
+  start = scanner.offset()
+  digits = scanner.eat_chars_while(char => not needs_quotes(char))
+  digits.parse_float() catch e {
+    match e {
+      :too_large => return none
+      :malformed => fail refusal(scanner, start, :expected("a length in decimal"))
+    }
+  }
+}
+
+// Reads the label in square brackets that may follow a length. Brackets whose label would begin
+// with & are left to be skipped as a comment.
+pub fn read_bracketed_label(edit scanner: Scanner) -> Text fails ReadError {
+  claim scanner.remaining() <= old scanner.remaining()
+
+  skip_spaces(edit scanner)
+  var ahead = scanner
+  if not ahead.eat("[") { return "" }
+  skip_spaces(edit ahead)
+  if ahead.rest.starts_with("&") or ahead.rest.starts_with("'&") { return "" }
+
+  label = read_word(edit ahead)
+  skip_spaces(edit ahead)
+  if not ahead.eat("]") {
+    fail refusal(ahead, ahead.offset(), :expected("] to end the label"))
+  }
+
+  scanner = ahead
+  label
+}
