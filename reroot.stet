@@ -35,6 +35,7 @@ pub type OutsiderError = outsiders.OutsiderError
 pub type Intrusion = outsiders.Intrusion
 
 pub type Style = newick_tokens.Style
+pub type FormerRoots = newick_reading.FormerRoots
 pub type ReadError = newick_tokens.ReadError
 pub type ReadProblem = newick_tokens.ReadProblem
 
@@ -130,6 +131,13 @@ pub fn at<Value: Owned + Copy, Label: Owned + Copy>(
 
 // Returns the trees in a Newick text, in order. A node's value is its name, and a name or a label
 // that's empty means none. Nodes are numbered in the order they begin, so the top is node 0.
-pub fn read_newick(text: Str, style: Style) -> List<Tree<Text, Text>> fails ReadError {
-  newick_reading.read_trees(text, style)
+//
+// A top with two children is a former root. If you remove it, its two branches become one, and node
+// 0 is its first child.
+pub fn read_newick(
+  text: Str,
+  style: Style,
+  former_roots: FormerRoots = :keep,
+) -> List<Tree<Text, Text>> fails ReadError {
+  newick_reading.read_trees(text, style, former_roots)
 }

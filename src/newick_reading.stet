@@ -7,13 +7,17 @@ import ./newick_tokens {
 import ./tree { Tree }
 import ./walk { Branch }
 
+// What becomes of a top with two children.
+pub type FormerRoots = keep | remove
+
 // A tree as far as it's been read. Nodes are numbered in the order they begin, so the top is 0, and
 // branch n leads down to node n + 1. That's the way back up too, so reading needs no stack.
 type Draft { names: List<Text>, branches: List<Branch<Text>> }
   claim @names.size == @branches.size + 1
   claim every number, branch in @branches { 0 <= branch.from <= number and branch.to == number + 1 }
 
-pub fn read_trees(text: Str, style: Style) -> List<Tree<Text, Text>> fails ReadError {
+pub fn read_trees(text: Str, style: Style, former_roots: FormerRoots) -> List<Tree<Text, Text>>
+    fails ReadError {
   var scanner = scan.new(text), trees = List<Tree<Text, Text>>()
   loop {
     decreases scanner.remaining()
@@ -25,15 +29,7 @@ pub fn read_trees(text: Str, style: Style) -> List<Tree<Text, Text>> fails ReadE
     }
 
     draft = read_draft(edit scanner, style)
-    if draft.branches.count(branch => branch.from == 0) < 2 {
-      fail refusal(scanner, start, :too_few_children)
-    }
-
-    tree = Tree.new(draft.names, draft.branches) catch e {
-      if e is not :too_long { never }
-      fail refusal(scanner, start, :too_long)
-    }
-
+    tree = draft.finished(former_roots) catch reason { fail refusal(scanner, start, reason) }
     trees.push(tree)
   }
 }
@@ -116,6 +112,52 @@ fn read_branch(edit scanner: Scanner, support: Str) -> (F64, Text) fails ReadErr
     one_label(support, bracketed) else fail refusal(scanner, end, :two_labels(support, bracketed))
 
   (length, label)
+}
+
+fn Draft.finished(take self, former_roots: FormerRoots) -> Tree<Text, Text> fails ReadProblem {
+  // The first branch always hangs from the top.
+  second = @next_from_top(0) else fail :too_few_children
+  is_removed = former_roots == :remove and @next_from_top(second) is none
+  draft = if is_removed { @without_top(second) } else { self }
+
+  Tree.new(draft.names, draft.branches) catch e {
+    match e {
+      // Each length was checked as it was read, so only a joined one can be bad, by overflowing.
+      :too_long | :bad_length(_) => fail :too_long
+      else => never
+    }
+  }
+}
+
+// Returns the first branch after `earlier` that hangs from the top.
+fn Draft.next_from_top(self, earlier: Size) -> Size? {
+  for number in earlier + 1..@branches.size {
+    if @branches[number].from == 0 { return number }
+  }
+
+  none
+}
+
+// Removes a top that has just the branches 0 and `second`. Every other node's number falls by one,
+// so the top's first child is now node 0, and its second child hangs from that.
+fn Draft.without_top(self, second: Int) -> Draft fails ReadProblem {
+  proved require 0 < second < @branches.size
+  proved require every number, branch in @branches {
+    (branch.from == 0) == (number == 0 or number == second)
+  }
+
+  (one, other) = (@branches[0], @branches[second])
+  label = one_label(one.label, other.label) else fail :two_labels(one.label, other.label)
+  joined = Branch { from: 0, to: second, length: one.length + other.length, label }
+
+  Draft {
+    names: copy @names[1..],
+    branches: @branches[1..].map(branch => if branch.from == 0 {
+      joined
+    } else {
+      Branch { ..branch, from: branch.from - 1, to: branch.to - 1 }
+    }),
+  }
 }
 
 // Returns the label that either is, or none if they're two different ones.

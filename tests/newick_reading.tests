@@ -1,4 +1,4 @@
-import reroot { ReadError, Style, Tree }
+import reroot { FormerRoots, ReadError, Style, Tree }
 
 // Lists the nodes' names, and then each branch as from-to:length[label].
 fn listed(tree: Tree<Text, Text>) -> Text {
@@ -10,8 +10,8 @@ fn listed(tree: Tree<Text, Text>) -> Text {
   "{tree.nodes.join("|")} {branches.join(" ")}"
 }
 
-fn read(text: Str, style: Style = :supports) -> Text {
-  trees = reroot.read_newick(text, style) catch e { return "{e}" }
+fn read(text: Str, style: Style = :supports, former_roots: FormerRoots = :keep) -> Text {
+  trees = reroot.read_newick(text, style, former_roots) catch e { return "{e}" }
   trees.map(tree => listed(tree)).join("; ")
 }
 
@@ -125,4 +125,42 @@ test "a column counts characters, and a line ends at a line feed, even in quotes
     column: 6,
     ..,
   }
+}
+
+test "a former root stays unless it's asked to go" {
+  expect reroot.read_newick("(a:1,b:2)top;", :names).map(tree => listed(tree))
+    == ["top|a|b 0-1:1 0-2:2"]
+  expect read("(a:1,b:2)top;", :names, :remove) == "a|b 0-1:3"
+}
+
+test "a removed root's branches become one, with the label that either has" {
+  (one, other) = each(("[95]", ""), ("", "[95]"), ("[95]", "[95]"))
+  expect read("((a:1,b:2[7])x:3{one},(c:4,d:5)y:6{other})top:9[8];", :names, :remove)
+    == "x|a|b|y|c|d 0-1:1 0-2:2[7] 0-3:9[95] 3-4:4 3-5:5"
+}
+
+test "no other node is removed" {
+  expect read("(a:1,b:2,c:3);", :supports, :remove) == "|a|b|c 0-1:1 0-2:2 0-3:3"
+  expect read("((a:1):2,(b:3):4);", :supports, :remove) == "|a||b 0-1:1 0-2:6 2-3:3"
+}
+
+test "a joined branch can't have two labels" {
+  text = "(a:1,b:1);\n ((a:1,b:2)95:1,(c:1,d:8)80:2);"
+  expect read(text, :supports, :remove) == "line 2, column 2: one branch has two labels, 95 and 80"
+  expect reroot.read_newick(text, :supports) succeeds
+  expect reroot.read_newick(text, :names, :remove) succeeds
+}
+
+test "joining hides no bad length" {
+  expect reroot.read_newick("(a:-1,b:3);", :supports, :remove) fails ReadError {
+    reason: :bad_length,
+    line: 1,
+    column: 4,
+  }
+
+  expect reroot.read_newick(
+    each("(:6e307,:6e307);", "(:1e308,:1e308);"),
+    :supports,
+    :remove,
+  ) fails ReadError { reason: :too_long, line: 1, column: 1 }
 }
