@@ -9,6 +9,7 @@ import ./src/even_depths
 import ./src/midpoint
 import ./src/newick_reading
 import ./src/newick_tokens
+import ./src/newick_writing
 import ./src/outsider_rules {
   hangs_apart, has_both_kinds, have_true_scores, is_fair_refusal, is_known, named_leaves,
 }
@@ -38,6 +39,7 @@ pub type Style = newick_tokens.Style
 pub type FormerRoots = newick_reading.FormerRoots
 pub type ReadError = newick_tokens.ReadError
 pub type ReadProblem = newick_tokens.ReadProblem
+pub type WriteError = newick_writing.WriteError
 
 // How many runners-up are returned, unless you ask for another number.
 pub const default_alternatives = 3
@@ -140,4 +142,15 @@ pub fn read_newick(
   former_roots: FormerRoots = :keep,
 ) -> List<Tree<Text, Text>> fails ReadError {
   newick_reading.read_trees(text, style, former_roots)
+}
+
+// Returns the tree as Newick text that reads back the same in this style, or else fails. An empty
+// name or label means none.
+pub fn write_newick<Value: Owned, Label: Owned>(
+  tree: Rooted<Value, Label>,
+  style: Style,
+  name_of: fn(Value) -> Text,
+  label_of: fn(Label) -> Text,
+) -> Text fails WriteError {
+  newick_writing.write_tree(tree, style, name_of, label_of)
 }

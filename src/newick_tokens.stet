@@ -97,6 +97,14 @@ pub fn read_word(edit scanner: Scanner) -> Text fails ReadError {
   }
 }
 
+pub fn write_word(edit text: Text, word: Str) {
+  if word.chars.any(needs_quotes) {
+    text.add("'{word.replace("'", "''")}'")
+  } else {
+    text.add(word)
+  }
+}
+
 // Returns none for a number that's too large for a float.
 pub fn read_number(edit scanner: Scanner) -> F64? fails ReadError {
   claim scanner.remaining() <= old scanner.remaining()

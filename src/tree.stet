@@ -5,6 +5,9 @@ import ./walk { Branch, Walk, degree, is_cut_off, is_on_loop, is_tree, is_walk, 
 // Otherwise paths of 0.1 + 0.2 and 0.3 would have their middle on a sliver made by rounding.
 pub const rounding_slack = 1e-12
 
+// With this much room, no path's length can overflow, however its sum is rounded.
+pub const max_total_length = F64.max_value() / 2.0
+
 // Nodes and branches are numbered by their places in these lists. A leaf is a node with one branch.
 pub type Tree<Value: Owned, Label: Owned> {
   pub readonly nodes: List<Value>,
@@ -74,8 +77,7 @@ pub fn Tree.new(take nodes: List<Value>, take branches: List<Branch<Label>>) -> 
     total_length += branch.length
   }
 
-  // With this much room, no path's length can overflow, however its sum is rounded.
-  if total_length > F64.max_value() / 2.0 { fail TreeError.too_long }
+  if total_length > max_total_length { fail TreeError.too_long }
 
   walk = walk_from(0, nodes.size, branches) catch e {
     match e {
