@@ -1,0 +1,71 @@
+// Takes Newick texts of a million nodes or marks from text to text, in the shapes that would make a
+// careless reader or writer recurse too deeply or take quadratic time.
+import reroot { Rooted }
+
+const leaf_count = 500_000
+
+fn insist(holds: Bool, what: Str) {
+  if not holds { panic("it isn't so that {what}") }
+}
+
+fn write(rooted: Rooted<Text, Text>) -> Text {
+  reroot.write_newick(rooted, :supports, name => name, label => label)
+}
+
+// Each label is how many leaves are below its branch, which are those with lower numbers.
+fn ladder() -> Text {
+  var text = "(".repeat(leaf_count - 1) + "0:1"
+  for leaf in 1..leaf_count { text.add(",{leaf}:0.25){leaf + 1}:0.1") }
+  text + ";"
+}
+
+fn try_ladder() {
+  tree = reroot.read_newick(ladder(), :supports, :remove)[0]
+  written = write(reroot.at_midpoint(tree).tree)
+  again = reroot.at(reroot.read_newick(written, :supports)[0], :at_node(0))
+  insist(write(again) == written, "the ladder reads back the same")
+
+  var leaves_below = again.nodes.map(node => Int(node.below.is_empty())), labeled = 0
+  for node in reverse again.preorder {
+    branch = again.branches[again.nodes[node].above else continue]
+    leaves_below[branch.parent] += leaves_below[node]
+    count = branch.label.to_int() else continue
+    insist(leaves_below[node] == count or leaves_below[node] == leaf_count - count, "labels fit")
+    labeled += 1
+  }
+
+  insist(leaves_below[0] == leaf_count, "the ladder has all its leaves")
+  insist(labeled == leaf_count - 1, "the ladder has all its labels, and the split one twice")
+}
+
+fn try_unchanged(text: Str) {
+  trees = reroot.read_newick(text, :supports)
+  written = trees.map(tree => write(reroot.at(tree, :at_node(0)))).join("")
+  insist(written == text, "a text that's as it would be written comes back unchanged")
+}
+
+fn try_refused(text: Str, column: Int) {
+  _ = reroot.read_newick(text, :supports) catch e {
+    insist(e.line == 1 and e.column == column, "the refusal is at column {column}: {e}")
+    return
+  }
+
+  panic("a bad text was accepted")
+}
+
+fn main() {
+  started = Clock.monotonic()
+  try_ladder()
+  Console.print("ladder: {Clock.monotonic() - started}")
+
+  million = 1_000_000
+  try_unchanged("(" + "a:1[9],".repeat(million) + "b:2);")
+  try_unchanged("(a:1," + "(".repeat(million) + "b:1" + ")9:1".repeat(million) + ");")
+  try_unchanged("(a:1,b:2);".repeat(million / 3))
+  try_unchanged("('" + "''".repeat(million) + "':1,b:2);")
+
+  for mark in ["(", " ", "[]"] { try_refused(mark.repeat(million), mark.size * million + 1) }
+  for mark in ["[", ")", ";"] { try_refused(mark.repeat(million), 1) }
+  try_refused("(a:" + "9".repeat(million) + ",b:1);", 4)
+  Console.print("all: {Clock.monotonic() - started}")
+}
