@@ -141,6 +141,9 @@ pub fn read_newick(
   style: Style,
   former_roots: FormerRoots = :keep,
 ) -> List<Tree<Text, Text>> fails ReadError {
+  claim never panics
+  claim terminates
+
   newick_reading.read_trees(text, style, former_roots)
 }
 

@@ -1,11 +1,13 @@
 // Reads Newick trees. Each label is put on its branch as it's read, so rooting can't misplace it.
+part proofs/newick_reading
+
 import scan { Scanner }
 import ./newick_tokens {
   ReadError, ReadProblem, Style, eat_mark, read_bracketed_label, read_number, read_word, refusal,
   skip_blanks,
 }
 import ./tree { Tree }
-import ./walk { Branch }
+import ./walk { Branch, has_no_crossing, is_tree }
 
 // What becomes of a top with two children.
 pub type FormerRoots = keep | remove
@@ -14,7 +16,11 @@ pub type FormerRoots = keep | remove
 // branch n leads down to node n + 1. That's the way back up too, so reading needs no stack.
 type Draft { names: List<Text>, branches: List<Branch<Text>> }
   claim @names.size == @branches.size + 1
-  claim every number, branch in @branches { 0 <= branch.from <= number and branch.to == number + 1 }
+  claim leads_down(@branches)
+
+spec fn leads_down(branches: [Branch<Text>]) -> Bool {
+  every number, branch in branches { 0 <= branch.from <= number and branch.to == number + 1 }
+}
 
 pub fn read_trees(text: Str, style: Style, former_roots: FormerRoots) -> List<Tree<Text, Text>>
     fails ReadError {
@@ -120,6 +126,7 @@ fn Draft.finished(take self, former_roots: FormerRoots) -> Tree<Text, Text> fail
   is_removed = former_roots == :remove and @next_from_top(second) is none
   draft = if is_removed { @without_top(second) } else { self }
 
+  proof makes_a_tree(draft.branches)
   Tree.new(draft.names, draft.branches) catch e {
     match e {
       // Each length was checked as it was read, so only a joined one can be bad, by overflowing.

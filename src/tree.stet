@@ -86,8 +86,24 @@ pub fn Tree.new(take nodes: List<Value>, take branches: List<Branch<Label>>) -> 
     }
   }
 
-  // allow(slow-guard): the `where` is tested once, and saves guards in every rooting
+  // The `where` is tested once, and saves guards in every rooting.
+  if not (walk.above.size == nodes.size
+      and walk.touching.size == nodes.size
+      and walk.order.all(node => 0 <= node < nodes.size)
+      and walk.above.all(above => above is not some(number) or 0 <= number < branches.size)
+      and walk.touching.all(numbers => numbers.all(number => 0 <= number < branches.size))) {
+    ruled_out()
+  }
+
   Tree { nodes, branches, walk }
+}
+
+// This is `never`, but proved from claims for each importer's types. A guard in a generic function
+// that both the package and its importers call can't use those.
+fn ruled_out() -> never {
+  proved require false
+
+  never
 }
 
 // The branch or the node that a refusal names has the fault that it's said to have.

@@ -46,10 +46,17 @@ fn main() {
   aliases = Env.args().map(arg => "{arg}") + ["first", "other"]
   aliased = reroot.beside_outsiders(tree, ["first"], node => aliases[Int(node.name != "A")])
   Console.print("{aliased.tree == beside.tree} {tree.is_leaf(1)}")
+
+  text = reroot.write_newick(middle.tree, :names, node => node.name, label => {
+    Log.line("naming a label")
+    if label.is_empty() { "" } else { "{label[0]}" }
+  })
+
+  Console.print("{text} {reroot.read_newick(text, :names, :remove)[0].nodes}")
 }
 END
 
-# A release only checks the code that it reaches, so the program has to call every way of rooting.
+# A release only checks the code that it reaches, so the program has to call every function.
 for name in $(sed -n 's/^pub fn \([a-z_]*\).*/\1/p' "$package/reroot.stet"); do
   grep -qF "reroot.$name(" src/main.stet || { echo "nothing here calls $name"; exit 1; }
 done
@@ -64,6 +71,7 @@ cat > expected.txt <<'END'
 [2, 1, 2, 0] 0 1
 [2, 1, 2, 0]
 true false
+(B:2,(A:1[0.5])X:1); ["B", "X", "A"]
 END
 grep -v '^naming ' said.txt | diff expected.txt -
 
