@@ -153,6 +153,20 @@ fn Draft.without_top(self, second: Int) -> Draft fails ReadProblem {
     (branch.from == 0) == (number == 0 or number == second)
   }
 
+  claim fails == are_two_labels(@branches[0].label, @branches[second].label)
+  claim if succeeds { is_without_top(self, second, result) }
+
+  // Every branch still divides the other nodes in the same way, so no label changes its meaning.
+  claim if succeeds {
+    every is_left: List<Bool> {
+      every cut in 0..@branches.size {
+        if divides(@branches, cut, is_left) {
+          divides(result.branches, number_without_top(cut, second), is_left[1..])
+        }
+      }
+    }
+  }
+
   (one, other) = (@branches[0], @branches[second])
   label = one_label(one.label, other.label) else fail :two_labels(one.label, other.label)
   joined = Branch { from: 0, to: second, length: one.length + other.length, label }
