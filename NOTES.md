@@ -7,7 +7,7 @@
 ## Rules that must always hold
 1. Rerooting never changes the distance between any two leaves.
 2. Every branch label still separates the same two sets of leaves.
-3. None of my nodes, branches or data is lost, every leaf is still a leaf, and everything hangs from the one root.
+3. Rooting loses none of my nodes, branches or data, every leaf is still a leaf, and everything hangs from the one root.
 4. The root is where I asked for it: at the middle of the longest path, between the outsiders and the rest, or where leaf depths vary least.
 5. If no single branch divides the outsiders from the rest, I'm told which leaves intrude, and I get no tree that pretends otherwise.
 6. The alternatives are different roots, in order, and no better one was passed over.

@@ -1,8 +1,29 @@
 # reroot
 
-A Stet package that finds where an unrooted tree should be rooted: at the middle of its longest path, beside a named group of outsiders, or where its leaves' depths vary least. It returns the rehung tree and the next best roots. Your data on nodes and branches can be of any type that can be copied, and each branch's label stays on that branch.
+A Stet package that finds where an unrooted tree should be rooted: at the middle of its longest path, beside a named group of outsiders, or where its leaves' depths vary least. It returns the rehung tree and the next best roots. Your data on nodes and branches can be of any type that can be copied, and each branch's label stays on that branch. It reads and writes Newick, so you can go from text to text.
 
 Add it to your project with `stet add PATH/TO/THIS/FOLDER trees/reroot`, and then:
+
+```stet
+import trees/reroot
+
+fn main() {
+  text = "((a:1,b:1)90:1,(c:1,d:1)80:1,(e:1,(f:1,g:1)60:1)70:1); ((a:1,f:2)95:1,(c:1,d:8)95:2);"
+
+  // :supports says that the text after a closing parenthesis is the label of the branch above.
+  for tree in reroot.read_newick(text, :supports, former_roots: :remove) {
+    rooted = reroot.beside_outsiders(tree, ["f"], name => name).tree
+    Console.print(reroot.write_newick(rooted, :supports, name => name, label => label))
+  }
+}
+```
+
+That prints:
+
+    (((((a:1,b:1)90:1,(c:1,d:1)80:1)70:1,e:1)60:1,g:1):0.5,f:0.5);
+    ((a:1,(c:1,d:8)95:3):1,f:1);
+
+You can also build a tree from your own data:
 
 ```stet
 import trees/reroot { Branch, Tree }
@@ -56,9 +77,34 @@ Each returns a `Rooting`, with the rehung `tree`, the `chosen` position and its 
 
 Nodes and branches keep their numbers. A node has its `value`, the branch `above` it and the branches `below` it, and a branch has its `parent`, `child`, `length` and `label`. `preorder` lists the nodes from the root down, and `depths()` gives their distances from it.
 
-If the root is inside a branch, it's a new last node with no value, and the branch's second part is a new last branch. Both parts carry the label, since both separate the same leaves. No node is ever removed, so a former root stays as a node with one child.
+If the root is inside a branch, it's a new last node with no value, and the branch's second part is a new last branch. Both parts carry the label, since both separate the same leaves. Rooting never removes a node, so a former root stays as a node with one child, unless you had `read_newick` remove it.
 
 Nothing recurses, and the time grows as n log n. A tree of a million nodes takes about a second to root.
+
+## Newick
+
+Newick puts a branch's support value where a node's name would go, so both calls need a style:
+
+| Style | After a closing parenthesis comes | Written in square brackets after the length, as in `a:3[100]` |
+|-|-|-|
+| `:supports` | The label of the branch above that node | The label of a leaf's branch |
+| `:names` | That node's name | Every label |
+
+`read_newick(text, style)` returns each tree in the text, in order, as a `Tree<Text, Text>`. Nodes are numbered in the order they begin, so `at(tree, :at_node(0))` hangs a tree from its top.
+
+- Names and labels are kept exactly, underscores included, and an empty one means none. One that has white space or any of `()[]':;,` needs single quotes, with its own quotes doubled. That goes for a label in square brackets too.
+- Every branch needs a length. In either style, square brackets that come next after it hold the branch's label, unless that would begin with `&`. All others are comments, and don't nest.
+- The top has no branch, so a length or a label there is skipped. A name is kept.
+- A top with two children is a former root, and stays unless you pass `former_roots: :remove`. Then it goes, with its name, and its two branches become one, with the sum of their lengths and the label that either has. Node 0 is then its first child, which may be a leaf.
+- One bad tree refuses the whole text, with a `ReadError` that has the `reason`, `line` and `column`. That's for text that isn't Newick or has no tree, a missing length, a top with fewer than two children, two different labels for one branch, or lengths that `Tree.new` would refuse.
+
+`write_newick(rooted, style, name_of, label_of)` returns one tree, with children in the order of `below`. Your two functions turn a node's value and a branch's label into text. It quotes only where it must, and gives a length the fewest digits that read back the same. What wouldn't read back the same is refused, with a `WriteError` that has the node's or the branch's number:
+
+- An inner node's name in the supports style, even the root's.
+- A label that begins with `&` and would go in square brackets.
+- Lengths that couldn't be read, or links that you've edited to make no tree.
+
+A tree of a million nodes, however deep, is read, rooted and written in a few seconds.
 
 ## What's proved, and what's tested
 
@@ -73,7 +119,8 @@ The proofs are checked here for the types of data, and the `name_of` functions, 
 - **Shape.** The root is the node, or on the branch, that's reported as chosen. Every other node has one parent, going up from it leads to the root, and `above` and `below` agree with the branches. `preorder` has each node once, after its parent. `depths()` gives the root 0, and each other node its parent's depth plus its branch's length.
 - **Ranking.** No place that the package scored has a lower score than the chosen root. The alternatives are in order of score, `at` accepts each one, and no two of them or the root are at the same node or on the same branch. There are as many as you asked for unless the places run out, and no place with a lower score is passed over. For the midpoint and even depths, every branch has a scored place on it or at one of its ends. For outsiders, every way that a branch divides the leaves has one.
 - **Outsiders.** If `beside_outsiders` succeeds, the root has two children, with all the named leaves below one and all other leaves below the other. If it fails, the reason is true, so it succeeds whenever the names are all known, and a branch divides their leaves from the rest. Intruders are leaves that weren't named. They're all the others on the outsiders' side of the reported position, and no branch has fewer. Each alternative's score is how many leaves it puts on the wrong side. What's said here of names doesn't cover a `name_of` that has effects.
-- **No crashes or hangs.** Every loop ends, no index is out of range, and no integer overflows. That leaves the three checks below, any panic or loop in your own `name_of`, and the limits of memory and of std's lists and sets.
+- **Former roots.** When `read_newick` removes a top, the other nodes keep their names, and the other branches their lengths and labels. The joined branch has the float sum of the two lengths, and the label that either had. Two different labels are refused. Every branch still divides the remaining nodes into the same two sets. Which tops are removed is only tested.
+- **No crashes or hangs.** No text makes `read_newick` panic or loop forever. In the rest of the package too, every loop ends, no index is out of range, and no integer overflows. That leaves the three checks below, any panic or loop in your own `name_of` or `label_of`, and the limits of memory and of std's lists and sets.
 
 ### Checked on every call
 - A point that the package works out in floats lies on its branch. It would panic otherwise, which no test has made it do.
@@ -85,7 +132,8 @@ These are compared with slow and obvious versions on generated trees, or with wo
 - For the midpoint and even depths, the scores are right and never NaN, and the place that's scored on each branch is its best. So it's only tested that the root is really the midpoint, or where depths vary least.
 - A root beside outsiders is halfway along its branch, and no two of its alternatives divide the leaves alike.
 - A split branch's two lengths add up to exactly the original, with no rounding, and whole paths between leaves keep their lengths. A sum of floats that you make along a path can still round differently.
-- `name_of` is only called on leaves.
+- `beside_outsiders` only calls `name_of` on leaves.
 - In `preorder`, all that hangs below a node follows it directly.
+- What a Newick text is read as, what's written, and what's refused and where. So it's only tested that every label separates the same leaves from text to text, and that what's written reads back the same.
 
-test/large.stet roots trees of a million nodes, and test/importer.sh adds the package to a new project, and releases programs there, including the example above.
+test/large.stet roots trees of a million nodes, and test/large_newick.stet reads and writes them. test/importer.sh adds the package to a new project, and releases programs there, including the examples above.

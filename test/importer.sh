@@ -75,9 +75,12 @@ true false
 END
 grep -v '^naming ' said.txt | diff expected.txt -
 
-# Users copy the README's example, so that has to be released too, and print what the README says.
-sed -n '/^```stet$/,/^```$/{/^```/!p;}' "$package/README.md" > src/main.stet
-sed -n '/^That prints:$/,/^[^ ]/s/^    //p' "$package/README.md" > expected.txt
-run stet release
-run out/main
-diff expected.txt said.txt
+# Users copy the README's examples, so each has to be released too, and print what the README says.
+for example in $(seq "$(grep -c '^```stet$' "$package/README.md")"); do
+  awk -v wanted="$example" '/^```stet$/ { seen++ } seen == wanted' "$package/README.md" > part.md
+  sed -n '/^```stet$/,/^```$/{/^```/!p;}' part.md > src/main.stet
+  sed -n '/^That prints:$/,/^[^ ]/s/^    //p' part.md > expected.txt
+  run stet release
+  run out/main
+  diff expected.txt said.txt
+done
