@@ -32,7 +32,7 @@
 - `at` refuses a leaf as the root. Given a position on a branch, it always splits that branch, even at one of its ends.
 - A split may be moved by one rounding of the branch's length, so that the parts add up exactly.
 - A label is never changed, even if its branch now points the other way. A label with a direction can be flipped by comparing `parent` with the original's `from`.
-- In Newick, white space is whatever Unicode calls so, such as a no-break space. A line ends at a line feed, and a column counts characters.
+- In Newick, white space is whatever Unicode calls so, such as a no-break space. A line ends at a line feed, and a column counts characters. A byte order mark at the start is skipped.
 - A length may have a sign, and needs digits on only one side of its point. It's read as the nearest float. It's written with an exponent if it's below 1e-6 or at least 1e21, and -0 is written as 0.
 - Only the first square brackets after a length can hold a label, so `a:3[&x][100]` has none. The same label given twice for one branch counts once.
 - The top's length and label have to be well formed, but that length may be negative or too large.

@@ -24,7 +24,8 @@ spec fn leads_down(branches: [Branch<Text>]) -> Bool {
 
 pub fn read_trees(text: Str, style: Style, former_roots: FormerRoots) -> List<Tree<Text, Text>>
     fails ReadError {
-  var scanner = scan.new(text), trees = List<Tree<Text, Text>>()
+  // Some editors begin a file with a byte order mark, which would be taken for a name.
+  var scanner = scan.new(text.trim_prefix("\u{feff}")), trees = List<Tree<Text, Text>>()
   loop {
     decreases scanner.remaining()
 

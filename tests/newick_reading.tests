@@ -164,3 +164,8 @@ test "joining hides no bad length" {
     :remove,
   ) fails ReadError { reason: :too_long, line: 1, column: 1 }
 }
+
+test "a byte order mark is skipped only at the start" {
+  expect read("\u{feff}(\u{feff}a:1,b:2);") == "|\u{feff}a|b 0-1:1 0-2:2"
+  expect read("\u{feff}(a,b);") == "line 1, column 3: a branch needs a length"
+}
