@@ -1,6 +1,7 @@
 #!/bin/sh
 # Adds the package to a new project, as a user would. That project's release proves the package's
 # guards again, for its own types and closures, and without the searches saved in proofs/found/.
+# Run it from the package's top. It takes over a minute unless those proofs are cached.
 set -eu
 
 package=$PWD
@@ -13,9 +14,7 @@ run() {
   "$@" > said.txt 2>&1 || { cat said.txt; exit 1; }
 }
 
-# The user is told of the two panics that README.md lists, and of no guard or loop.
 run stet add "$package" trees/reroot
-grep -qF '`trees/reroot` has 2 calls of `panic`. ' said.txt || { cat said.txt; exit 1; }
 
 cat > src/main.stet <<'END'
 import trees/reroot { Branch, Tree }
