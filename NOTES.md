@@ -1,8 +1,7 @@
 # Notes
 
 ## Open questions about the spec
-- **Is a label in square brackets spelled like any other?** We take it to be. So `a:3['two words']` is read and written with its quotes, and `a:3[two words]` is refused, since it could be a label or a comment. The alternative is to take all that's between the brackets as the label.
-- **Do quotes let a label in square brackets begin with `&`?** We take it that they don't. So `a:3['&x']` holds a comment, and writing a label that would have to go there is refused.
+- **When underscores stand for spaces, how is a name with an underscore of its own written?** We quote it, as in `'E_coli K12'`, with its spaces left as they are. The ticket that added the choice would leave it unquoted, but then `E_coli` would read back as `E coli`, which breaks rule 9. The alternatives are to refuse such a name, or to let it change and give rule 9 an exception.
 
 ## Rules that must always hold
 1. Rerooting never changes the distance between any two leaves.
@@ -13,8 +12,9 @@
 6. The alternatives are different roots, in order, and no better one was passed over.
 7. What isn't a tree with usable lengths is refused, and never repaired behind my back.
 8. From the Newick text that I give to the text that I get, every label separates the same two sets of leaves, wherever the root is put.
-9. What's written reads back, in the same style, as the same tree, with the same names, labels and exact lengths. What couldn't is refused.
+9. What's written reads back, in the same style and with the same choice about underscores, as the same tree, with the same names, labels and exact lengths. What couldn't is refused.
 10. No text makes reading crash or hang.
+11. Letting underscores stand for spaces never changes a label, a length or the shape of a tree, and it's off unless I ask for it.
 
 ## Other rules that a user would notice
 - The closest alternatives are the runners-up by the measure that chose the root, and not the places nearest to it in the tree. For the midpoint these are the same.
@@ -34,6 +34,9 @@
 - A label is never changed, even if its branch now points the other way. A label with a direction can be flipped by comparing `parent` with the original's `from`.
 - In Newick, white space is whatever Unicode calls so, such as a no-break space. A line ends at a line feed, and a column counts characters. A byte order mark at the start is skipped.
 - A length may have a sign, and needs digits on only one side of its point. It's read as the nearest float. It's written with an exponent if it's below 1e-6 or at least 1e21, and -0 is written as 0.
+- When underscores stand for spaces, a refusal's line and column still point into the text as it was given, and a space in an unquoted name is still refused.
+- A label in square brackets is spelled like any other. So `a:3['two words']` is read and written with its quotes, and `a:3[two words]` is refused.
+- Quotes don't let a label in square brackets begin with `&`. So `a:3['&x']` holds a comment, and writing a label that would have to go there is refused.
 - Only the first square brackets after a length can hold a label, so `a:3[&x][100]` has none. The same label given twice for one branch counts once.
 - The top's length and label have to be well formed, but that length may be negative or too large.
 - A negative length is refused even if removing the former root would add it to a larger one.
