@@ -136,4 +136,4 @@ These are compared with slow and obvious versions on generated trees, or with wo
 - In `preorder`, all that hangs below a node follows it directly.
 - What a Newick text is read as, what's written, and what's refused and where. So it's only tested that every label separates the same leaves from text to text, and that what's written reads back the same.
 
-test/large.stet roots trees of a million nodes, and test/large_newick.stet reads and writes them. test/add.sh adds the package to a new project, and slow/importer.sh, which has to be run by hand, releases programs there, including the examples above.
+test/large.stet roots trees of a million nodes, and test/large_newick.stet reads and writes them. test/add.sh adds the package to a new project, and checks that the examples above print what's shown. slow/importer.sh, which has to be run by hand, releases those and another program there.

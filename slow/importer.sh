@@ -3,6 +3,7 @@
 # guards again, for its own types and closures, and without the searches saved in proofs/found/.
 # Run it from the package's top. It takes over a minute unless those proofs are cached.
 set -eu
+. test/helpers/readme.sh
 
 package=$PWD
 project=$(mktemp -d)
@@ -75,11 +76,9 @@ END
 grep -v '^naming ' said.txt | diff expected.txt -
 
 # Users copy the README's examples, so each has to be released too, and print what the README says.
-for example in $(seq "$(grep -c '^```stet$' "$package/README.md")"); do
-  awk -v wanted="$example" '/^```stet$/ { seen++ } seen == wanted' "$package/README.md" > part.md
-  sed -n '/^```stet$/,/^```$/{/^```/!p;}' part.md > src/main.stet
-  sed -n '/^That prints:$/,/^[^ ]/s/^    //p' part.md > expected.txt
-  run stet release
-  run out/main
-  diff expected.txt said.txt
-done
+release_and_run() {
+  stet release > said.txt 2>&1 || { cat said.txt; return 1; }
+  out/main
+}
+
+check_examples "$package/README.md" release_and_run

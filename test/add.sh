@@ -1,6 +1,8 @@
 #!/bin/sh
-# Adds the package to a new project, as a user would. slow/importer.sh goes on to release programs.
+# Adds the package to a new project, as a user would, and runs the README's examples there.
+# slow/importer.sh goes on to release programs.
 set -eu
+. test/helpers/readme.sh
 
 package=$PWD
 project=$(mktemp -d)
@@ -11,3 +13,5 @@ stet new . tool empty > /dev/null
 # The user is told of the two panics that README.md lists, and of no guard or loop.
 stet add "$package" trees/reroot > said.txt 2>&1 || { cat said.txt; exit 1; }
 grep -qF '`trees/reroot` has 2 calls of `panic`. ' said.txt || { cat said.txt; exit 1; }
+
+check_examples "$package/README.md" stet run src/main.stet
