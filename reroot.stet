@@ -36,6 +36,7 @@ pub type OutsiderError = outsiders.OutsiderError
 pub type Intrusion = outsiders.Intrusion
 
 pub type Style = newick_tokens.Style
+pub type Underscores = newick_tokens.Underscores
 pub type FormerRoots = newick_reading.FormerRoots
 pub type ReadError = newick_tokens.ReadError
 pub type ReadProblem = newick_tokens.ReadProblem
@@ -136,15 +137,18 @@ pub fn at<Value: Owned + Copy, Label: Owned + Copy>(
 //
 // A top with two children is a former root. If you remove it, its two branches become one, and node
 // 0 is its first child.
+//
+// With `underscores: :as_spaces`, each underscore in an unquoted name is read as a space.
 pub fn read_newick(
   text: Str,
   style: Style,
   former_roots: FormerRoots = :keep,
+  underscores: Underscores = :literal,
 ) -> List<Tree<Text, Text>> fails ReadError {
   claim never panics
   claim terminates
 
-  newick_reading.read_trees(text, style, former_roots)
+  newick_reading.read_trees(text, style, former_roots, underscores)
 }
 
 // Returns the tree as Newick text that reads back the same in this style, or else fails. An empty

@@ -3,8 +3,8 @@ part proofs/newick_reading
 
 import scan { Scanner }
 import ./newick_tokens {
-  ReadError, ReadProblem, Style, eat_mark, read_bracketed_label, read_number, read_word, refusal,
-  skip_blanks,
+  ReadError, ReadProblem, Style, Underscores, eat_mark, read_bracketed_label, read_name,
+  read_number, read_word, refusal, skip_blanks,
 }
 import ./tree { Tree }
 import ./walk { Branch, has_no_crossing, is_tree }
@@ -22,8 +22,12 @@ spec fn leads_down(branches: [Branch<Text>]) -> Bool {
   every number, branch in branches { 0 <= branch.from <= number and branch.to == number + 1 }
 }
 
-pub fn read_trees(text: Str, style: Style, former_roots: FormerRoots) -> List<Tree<Text, Text>>
-    fails ReadError {
+pub fn read_trees(
+  text: Str,
+  style: Style,
+  former_roots: FormerRoots,
+  underscores: Underscores,
+) -> List<Tree<Text, Text>> fails ReadError {
   // Some editors begin a file with a byte order mark, which would be taken for a name.
   var scanner = scan.new(text.trim_prefix("\u{feff}")), trees = List<Tree<Text, Text>>()
   loop {
@@ -35,14 +39,15 @@ pub fn read_trees(text: Str, style: Style, former_roots: FormerRoots) -> List<Tr
       return trees
     }
 
-    draft = read_draft(edit scanner, style)
+    draft = read_draft(edit scanner, style, underscores)
     tree = draft.finished(former_roots) catch reason { fail refusal(scanner, start, reason) }
     trees.push(tree)
   }
 }
 
 // Reads one tree, and its semicolon.
-fn read_draft(edit scanner: Scanner, style: Style) -> Draft fails ReadError {
+fn read_draft(edit scanner: Scanner, style: Style, underscores: Underscores) -> Draft
+    fails ReadError {
   claim if succeeds { scanner.remaining() < old scanner.remaining() }
 
   // A node is closed once its children have been read.
@@ -56,8 +61,8 @@ fn read_draft(edit scanner: Scanner, style: Style) -> Draft fails ReadError {
     }
 
     _ = skip_blanks(edit scanner)
-    word = read_word(edit scanner)
     is_label = is_closed and style == :supports
+    word = if is_label { read_word(edit scanner) } else { read_name(edit scanner, underscores) }
     if not is_label { draft.names[node] = word }
     if node == 0 { break }
 

@@ -6,6 +6,9 @@ import scan { Scanner }
 // node's name.
 pub type Style = supports | names
 
+// What an underscore in an unquoted name means: itself, or a space. In a label it's always itself.
+pub type Underscores = literal | as_spaces
+
 // Why a text is refused.
 pub type ReadProblem =
   | no_tree
@@ -95,6 +98,14 @@ pub fn read_word(edit scanner: Scanner) -> Text fails ReadError {
     if not scanner.eat("'") { return word }
     word.push('\'')
   }
+}
+
+pub fn read_name(edit scanner: Scanner, underscores: Underscores) -> Text fails ReadError {
+  claim scanner.remaining() <= old scanner.remaining()
+
+  is_respelled = underscores == :as_spaces and not scanner.rest.starts_with("'")
+  word = read_word(edit scanner)
+  if is_respelled { word.replace("_", " ") } else { word }
 }
 
 pub fn write_word(edit text: Text, word: Str) {
