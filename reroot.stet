@@ -151,13 +151,17 @@ pub fn read_newick(
   newick_reading.read_trees(text, style, former_roots, underscores)
 }
 
-// Returns the tree as Newick text that reads back the same in this style, or else fails. An empty
-// name or label means none.
+// Returns the tree as Newick text that reads back the same in this style, and with this choice of
+// `underscores`, or else fails. An empty name or label means none.
+//
+// With `underscores: :as_spaces`, a name's spaces are written as underscores, unless it needs
+// quotes for something else, such as an underscore of its own.
 pub fn write_newick<Value: Owned, Label: Owned>(
   tree: Rooted<Value, Label>,
   style: Style,
   name_of: fn(Value) -> Text,
   label_of: fn(Label) -> Text,
+  underscores: Underscores = :literal,
 ) -> Text fails WriteError {
-  newick_writing.write_tree(tree, style, name_of, label_of)
+  newick_writing.write_tree(tree, style, name_of, label_of, underscores)
 }

@@ -109,12 +109,21 @@ pub fn read_name(edit scanner: Scanner, underscores: Underscores) -> Text fails 
 }
 
 pub fn write_word(edit text: Text, word: Str) {
-  if word.chars.any(needs_quotes) {
-    text.add("'{word.replace("'", "''")}'")
+  if word.chars.any(needs_quotes) { write_quoted(edit text, word) } else { text.add(word) }
+}
+
+pub fn write_name(edit text: Text, name: Str, underscores: Underscores) {
+  if underscores == :literal {
+    write_word(edit text, name)
+  } else if name.has('_') or name.chars.any(char => char != ' ' and needs_quotes(char)) {
+    // Without quotes, the name's own underscores would be read back as spaces.
+    write_quoted(edit text, name)
   } else {
-    text.add(word)
+    text.add(name.replace(" ", "_"))
   }
 }
+
+fn write_quoted(edit text: Text, word: Str) { text.add("'{word.replace("'", "''")}'") }
 
 // Returns none for a number that's too large for a float.
 pub fn read_number(edit scanner: Scanner) -> F64? fails ReadError {

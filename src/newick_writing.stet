@@ -1,5 +1,5 @@
 // Writes a rehung tree as Newick, unless it wouldn't read back the same.
-import ./newick_tokens { Style, write_word }
+import ./newick_tokens { Style, Underscores, write_name, write_word }
 import ./rooted { Rooted }
 import ./tree { max_total_length }
 
@@ -37,6 +37,7 @@ pub fn write_tree<Value: Owned, Label: Owned>(
   style: Style,
   name_of: fn(Value) -> Text,
   label_of: fn(Label) -> Text,
+  underscores: Underscores,
 ) -> Text fails WriteError {
   root = rooted.nodes.get(rooted.root) else fail :not_a_tree(rooted.root)
   if root.below.size < 2 { fail :not_a_tree(rooted.root) }
@@ -73,7 +74,7 @@ pub fn write_tree<Value: Owned, Label: Owned>(
     name = if node.value is some(value) { name_of(value) } else { "" }
     if has_support_place and not name.is_empty() { fail :inner_name(visit.node, name) }
     if is_inner { text.add(")") }
-    write_word(edit text, name)
+    write_name(edit text, name, underscores)
     if visit.above is some(number) {
       branch = rooted.branches[number]
       write_branch(edit text, number, branch.length, label_of(branch.label), has_support_place)
