@@ -44,6 +44,14 @@ fn try_unchanged(text: Str) {
   insist(written == text, "a text that's as it would be written comes back unchanged")
 }
 
+fn try_underscores(text: Str, first_name: Str) {
+  tree = reroot.read_newick(text, :names, underscores: :as_spaces)[0]
+  insist(tree.nodes[1] == first_name, "underscores are read as spaces")
+  rooted = reroot.at(tree, :at_node(0))
+  written = reroot.write_newick(rooted, :names, name => name, label => label, :as_spaces)
+  insist(written == text, "spaces are written as underscores")
+}
+
 fn try_refused(text: Str, column: Int) {
   _ = reroot.read_newick(text, :supports) catch e {
     insist(e.line == 1 and e.column == column, "the refusal is at column {column}: {e}")
@@ -63,6 +71,9 @@ fn main() {
   try_unchanged("(a:1," + "(".repeat(million) + "b:1" + ")9:1".repeat(million) + ");")
   try_unchanged("(a:1,b:2);".repeat(million / 3))
   try_unchanged("('" + "''".repeat(million) + "':1,b:2);")
+
+  try_underscores("(" + "a_b:1[x_y],".repeat(million) + "'c_d':2);", "a b")
+  try_underscores("(" + "_".repeat(million) + ":1,b:2);", " ".repeat(million))
 
   for mark in ["(", " ", "[]"] { try_refused(mark.repeat(million), mark.size * million + 1) }
   for mark in ["[", ")", ";"] { try_refused(mark.repeat(million), 1) }

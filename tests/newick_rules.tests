@@ -1,6 +1,6 @@
-// The three rules that must hold for Newick, on generated trees and texts.
+// The rules that must hold for Newick, on generated trees and texts.
 import random
-import reroot { Branch, FormerRoots, Position, ReadError, Rooted, Style, Tree }
+import reroot { Branch, FormerRoots, Position, ReadError, Rooted, Style, Tree, Underscores }
 import ./samples { Recipe }
 
 // Makes trees as text. The leaves are n0, n1 and so on, and the labels are L1, L2 and so on. A
@@ -113,6 +113,10 @@ fn outline(rooted: Rooted<Text, Text>) -> List<(Int, Text, Text, F64)> {
 
 // Writing is refused just where the ticket says that it can't work, and otherwise reads back.
 fn expect_round_trip(rooted: Rooted<Text, Text>, style: Style) {
+  for underscores in Underscores.all { expect_round_trip_with(rooted, style, underscores) }
+}
+
+fn expect_round_trip_with(rooted: Rooted<Text, Text>, style: Style, underscores: Underscores) {
   is_inner = rooted.nodes.map(node => not node.below.is_empty())
   has_inner_name =
     rooted.nodes.any(node => not node.below.is_empty() and (node.value else "") != "")
@@ -121,19 +125,19 @@ fn expect_round_trip(rooted: Rooted<Text, Text>, style: Style) {
   })
 
   is_unwritable = has_comment or (style == :supports and has_inner_name)
-  text = reroot.write_newick(rooted, style, name => name, label => label) catch _ {
+  text = reroot.write_newick(rooted, style, name => name, label => label, underscores) catch _ {
     expect is_unwritable
     return
   }
 
-  trees = reroot.read_newick(text, style)
+  trees = reroot.read_newick(text, style, underscores: underscores)
   expect not is_unwritable and trees.size == 1
   expect outline(reroot.at(trees[0], :at_node(0))) == outline(rooted)
 }
 
 test "what's written reads back the same" (recipe: Recipe, words: List<Text>, style: Style) {
   shape = recipe.tree()
-  choices = words + ["", "it's (a)", "90"]
+  choices = words + ["", "it's (a)", "90", "a b", "a_b"]
   var rng = random.new(recipe.seed)
   names = List.filled_by(shape.nodes.size, node => {
     if style == :names or shape.is_leaf(node) { copy choices[rng.below(choices.size)] } else { "" }
@@ -154,7 +158,9 @@ test "what's written reads back the same" (recipe: Recipe, words: List<Text>, st
   expect_round_trip(reroot.at_midpoint(tree).tree, style)
 }
 
-const awkward: List<Text> = ["", "a", "é", "&", " ", "\n", "'", "(", ")", "[", "]", ":", ";", ","]
+const awkward: List<Text> = [
+  "", "a", "é", "&", "_", " ", "\n", "'", "(", ")", "[", "]", ":", ";", ",",
+]
 
 test "every short awkward word reads back the same, in every place" {
   style = each(Style.all)
@@ -199,5 +205,76 @@ test "a damaged text is refused at a place in it, or read as trees that read bac
     }
 
     for tree in trees { expect_round_trip(reroot.at_midpoint(tree).tree, style) }
+  }
+}
+
+// The ticket's rules for spelling a name, with the exception that reading back calls for.
+test "every short awkward name is spelled by the rules for underscores" {
+  style = each(Style.all)
+  start = each(awkward)
+  for middle in awkward {
+    for end in awkward {
+      name = start + middle + end
+      quoted = "'{name.replace("'", "''")}'"
+      has_mark = name.chars.any(char => "\n()[]':;,".chars.has(char))
+      tree = reroot.read_newick("({quoted}:1,b:2);", style, underscores: :as_spaces)[0]
+      expect tree.nodes[1] == name
+
+      spelled = if has_mark or name.has('_') { quoted } else { name.replace(" ", "_") }
+      rooted = reroot.at(tree, :at_node(0))
+      expect reroot.write_newick(rooted, style, value => value, label => label, :as_spaces)
+        == "({spelled}:1,b:2);"
+
+      if has_mark or name.has(' ') { continue }
+      expect reroot.read_newick("({name}:1,b:2);", style, underscores: :as_spaces)[0].nodes[1]
+        == name.replace("_", " ")
+    }
+  }
+}
+
+// What a text is read as, or why it's refused, with no difference between a name's underscores and
+// its spaces.
+fn reading(text: Str, style: Style, former_roots: FormerRoots, underscores: Underscores) -> Text {
+  trees = reroot.read_newick(text, style, former_roots, underscores) catch e { return "{e}" }
+  "{trees.map(tree => (tree.nodes.map(name => name.replace(" ", "_")), tree.branches))}"
+}
+
+test "the choice about underscores changes no label, length, shape or refusal" (
+  seed: u32,
+  style: Style,
+  former_roots: FormerRoots,
+) {
+  var rng = random.new(seed)
+  given = "((a_b:1[x_y],'c_ d':2['x y'])9_5:3,(_é:.5)'9 5':0)_t:1;\n((_:1)p_q:1,r__:2[p_q]);"
+  for _ in 0..50 {
+    var parts = given.chars.map(char => "{char}")
+    for _ in 0..rng.below(3) {
+      parts[rng.below(parts.size)] = awkward[rng.below(awkward.size)]
+    }
+
+    text = parts.join("")
+    expect reading(text, style, former_roots, :as_spaces)
+      == reading(text, style, former_roots, :literal)
+
+    // Both texts are read literally, so that a slip in reading can't undo one in writing.
+    trees = reroot.read_newick(text, style, former_roots) catch _ { continue }
+    for tree in trees {
+      rooted = reroot.at_midpoint(tree).tree
+      written = Underscores.all.map(underscores => {
+        again = reroot.write_newick(
+          rooted,
+          style,
+          name => name,
+          label => label,
+          underscores,
+        ) catch e {
+          return "{e}"
+        }
+
+        reading(again, style, :keep, :literal)
+      })
+
+      expect written[0] == written[1]
+    }
   }
 }
