@@ -92,7 +92,7 @@ Newick puts a branch's support value where a node's name would go, so both calls
 
 `read_newick(text, style)` returns each tree in the text, in order, as a `Tree<Text, Text>`. Nodes are numbered in the order they begin, so `at(tree, :at_node(0))` hangs a tree from its top.
 
-- Names and labels are kept exactly, underscores included, and an empty one means none. One that has white space or any of `()[]':;,` needs single quotes, with its own quotes doubled. That goes for a label in square brackets too.
+- Names and labels are kept exactly, unless you ask for [underscores as spaces](#underscores-for-spaces), and an empty one means none. One that has white space or any of `()[]':;,` needs single quotes, with its own quotes doubled. That goes for a label in square brackets too.
 - Every branch needs a length. In either style, square brackets that come next after it hold the branch's label, unless that would begin with `&`. All others are comments, and don't nest.
 - The top has no branch, so a length or a label there is skipped. A name is kept.
 - A top with two children is a former root, and stays unless you pass `former_roots: :remove`. Then it goes, with its name, and its two branches become one, with the sum of their lengths and the label that either has. Node 0 is then its first child, which may be a leaf.
@@ -105,6 +105,39 @@ Newick puts a branch's support value where a node's name would go, so both calls
 - Lengths that couldn't be read, or links that you've edited to make no tree.
 
 A tree of a million nodes, however deep, is read, rooted and written in a few seconds.
+
+### Underscores for spaces
+
+Most Newick texts have an underscore for each space in a name. Either call takes `underscores: :as_spaces`, in either style. The default is `:literal`, where an underscore is just an underscore.
+
+```stet
+import trees/reroot
+
+fn main() {
+  text = "((Homo_sapiens:1,Pan_troglodytes:1)90:1,Gorilla_gorilla:2,Pongo_abelii:4);"
+
+  for tree in reroot.read_newick(text, :supports, underscores: :as_spaces) {
+    rooted = reroot.beside_outsiders(tree, ["Pongo abelii"], name => name).tree
+    Console.print(
+      reroot.write_newick(rooted, :supports, name => name, label => label, underscores: :as_spaces),
+    )
+    Console.print(reroot.write_newick(rooted, :supports, name => name, label => label))
+  }
+}
+```
+
+That prints:
+
+    (((Homo_sapiens:1,Pan_troglodytes:1)90:1,Gorilla_gorilla:2):2,Pongo_abelii:2);
+    ((('Homo sapiens':1,'Pan troglodytes':1)90:1,'Gorilla gorilla':2):2,'Pongo abelii':2);
+
+With `:as_spaces`:
+
+- Each underscore in an unquoted name is read as one space. A quoted name is kept exactly.
+- Each plain space in a name is written as an underscore, with no quotes. A name that has other white space, any of `()[]':;,` or an underscore of its own is quoted instead, with its spaces left as they are. So `E_coli` is written as `'E_coli'`, and doesn't read back as `E coli`.
+- That covers the names of leaves and of inner nodes, and never a label.
+
+To get the same names back, read a text with the choice that it was written with.
 
 ## What's proved, and what's tested
 
@@ -135,5 +168,6 @@ These are compared with slow and obvious versions on generated trees, or with wo
 - `beside_outsiders` only calls `name_of` on leaves.
 - In `preorder`, all that hangs below a node follows it directly.
 - What a Newick text is read as, what's written, and what's refused and where. So it's only tested that every label separates the same leaves from text to text, and that what's written reads back the same.
+- How underscores stand for spaces, and that the choice changes no label, length, shape or refusal.
 
 test/large.stet roots trees of a million nodes, and test/large_newick.stet reads and writes them. test/add.sh adds the package to a new project, and checks that the examples above print what's shown. slow/importer.sh, which has to be run by hand, releases those and another program there.
