@@ -77,8 +77,8 @@ grep -v '^naming ' said.txt | diff expected.txt -
 
 # Users copy the README's examples, so each has to be released too, and print what the README says.
 release_and_run() {
-  stet release > said.txt 2>&1 || { cat said.txt; return 1; }
-  out/main
+  run stet release >&2
+  out/main 2>&1
 }
 
 check_examples "$package/README.md" release_and_run

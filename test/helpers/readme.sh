@@ -10,7 +10,7 @@ check_examples() {
     awk -v wanted="$example" '/^```stet$/ { seen++ } seen == wanted' "$readme" > part.md
     sed -n '/^```stet$/,/^```$/{/^```/!p;}' part.md > src/main.stet
     sed -n '/^That prints:$/,/^[^ ]/s/^    //p' part.md > expected.txt
-    "$@" > printed.txt 2>&1 || { cat printed.txt; exit 1; }
+    "$@" > printed.txt
     diff expected.txt printed.txt
   done
 }
