@@ -141,19 +141,26 @@ To get the same names back, read a text with the choice that it was written with
 
 ## What's proved, and what's tested
 
-The proofs are checked here for the types of data, and the `name_of` functions, that this repository uses. Your own `stet prove` or release proves the part that the package's indexes rely on again, for your types. That takes some tens of seconds the first time.
+It's proved that rehanging a tree loses and misplaces nothing, and that a root beside outsiders sets them apart. It's only tested that a root is really the midpoint or the most even place, and that Newick is read and written correctly.
+
+The proofs have two limits:
+- They're checked for the types of data, and the `name_of` functions, that this repository uses. For your own types, your `stet prove` or release proves again only what the package needs to keep its indexes in range. That takes some tens of seconds the first time.
+- If the `name_of` that you give `beside_outsiders` has effects, such as logging, then Ranking and Outsiders below don't cover that call.
 
 ### Proved
 - **Input.** `Tree.new` accepts exactly the trees that have a branch and usable lengths, and keeps them as given. If it refuses, the branch or node that it names has that fault. `at` accepts exactly the inner nodes and the points on branches.
 - **Nothing is lost.** Every node keeps its value, and an added root has none. Every branch joins the same two nodes with the same length and label, except that a split one becomes two, which join its ends to the root and both have its label.
-- **Distances.** So only the split branch could change one. Its parts are never negative. Their float sum is its length, and the first is the position's distance, each to within 1e-15 of the length plus 1e-60. That bound stops at lengths of 1e59. Above that, it's only proved that one part is the length less the distance, and the other is the length less that part.
-- **Labels.** Every label still divides the original nodes, and with them the leaves, into the same two sets (proved.stet).
+- **Distances.** No distance between leaves changes, except by rounding in a split branch. Its two parts are never negative, they add up to its length, and the split is at the chosen position. The rounding is at most 1e-15 times the length, plus 1e-60. For a branch longer than 1e59, that bound isn't proved.
+- **Labels.** In a rehung tree, every label still divides the leaves into the same two sets (proved.stet).
 - **Leaves.** The nodes with nothing below them are exactly the original leaves. The root has at least two children, so it's never a leaf.
 - **Shape.** The root is the node, or on the branch, that's reported as chosen. Every other node has one parent, going up from it leads to the root, and `above` and `below` agree with the branches. `preorder` has each node once, after its parent. `depths()` gives the root 0, and each other node its parent's depth plus its branch's length.
-- **Ranking.** No place that the package scored has a lower score than the chosen root. The alternatives are in order of score, `at` accepts each one, and no two of them or the root are at the same node or on the same branch. There are as many as you asked for unless the places run out, and no place with a lower score is passed over. For the midpoint and even depths, every branch has a scored place on it or at one of its ends. For outsiders, every way that a branch divides the leaves has one.
-- **Outsiders.** If `beside_outsiders` succeeds, the root has two children, with all the named leaves below one and all other leaves below the other. If it fails, the reason is true, so it succeeds whenever the names are all known, and a branch divides their leaves from the rest. Intruders are leaves that weren't named. They're all the others on the outsiders' side of the reported position, and no branch has fewer. Each alternative's score is how many leaves it puts on the wrong side. What's said here of names doesn't cover a `name_of` that has effects.
-- **Former roots.** When `read_newick` removes a top, the other nodes keep their names, and the other branches their lengths and labels. The joined branch has the float sum of the two lengths, and the label that either had. Two different labels are refused. Every branch still divides the remaining nodes into the same two sets. Which tops are removed is only tested.
-- **No crashes or hangs.** No text makes `read_newick` panic or loop forever. In the rest of the package too, every loop ends, no index is out of range, and no integer overflows. That leaves the three checks below, any panic or loop in your own `name_of` or `label_of`, and the limits of memory and of std's lists and sets.
+- **Ranking.** The package scores a list of places, and returns those with the lowest scores, in order: first the root, and then as many alternatives as you asked for, unless the places run out. No two are at the same node or on the same branch, and `at` accepts each one.
+  - For the midpoint and even depths, the list has a place on every branch or at one of its ends. That its score is right is only tested.
+  - For outsiders, the list has a place for every way that a branch divides the leaves, and its score is how many leaves it puts on the wrong side.
+- **Outsiders.** `beside_outsiders` succeeds whenever every name matches a leaf, and a branch divides those leaves from the rest. The root then has two children, with all the named leaves below one and all other leaves below the other. If it fails, the reason that it gives is true.
+  - The intruders are all the other leaves on the outsiders' side of the reported position. No branch has all the outsiders on one side with fewer others.
+- **Former roots.** Removing a top keeps the other nodes' names, and the other branches' lengths and labels. The joined branch has the float sum of the two lengths, and the label that either had. Two different labels are refused. Every branch still divides the remaining leaves into the same two sets. That's proved of the removal alone, so it's only tested that `read_newick` applies it to the right trees, and returns its result.
+- **No crashes or hangs.** No text makes `read_newick` panic or loop forever. In the rest of the package too, every loop ends, no index is out of range, and no integer overflows. The exceptions are the three checks below, a panic or a loop in your own `name_of` or `label_of`, and the limits of memory and of std's lists and sets.
 
 ### Checked on every call
 - A point that the package works out in floats lies on its branch. It would panic otherwise, which no test has made it do.
