@@ -1,0 +1,32 @@
+#!/bin/sh
+# Releases web pages that import the package. Run it from the package's top.
+set -eu
+. test/helpers/projects.sh
+
+enter_new_project page web
+
+# A release runs the page's tests, so this also checks what the page shows.
+release_showing() {
+  cat > site/src/app.tests <<END
+import test_tabs { css, open_tab }
+
+test "the page shows its answer" with test_tabs {
+  expect open_tab("/").texts(css("p")) == [\`$1\`]
+}
+END
+  run stet release
+}
+
+cat > site/src/app.stet <<'END'
+import trees/reroot
+
+fn middle(text: Str) -> F64 {
+  trees = reroot.read_newick(text, :supports) catch _ { return 0.0 }
+  trees.map(tree => reroot.at_midpoint(tree).chosen.score).max() else 0.0
+}
+
+view Page() {
+  <p>{"{middle("(a:1,b:2,c:4);")}"}</p>
+}
+END
+release_showing 3

@@ -1,0 +1,19 @@
+# For scripts that try the package in new projects. It moves to an empty folder, which is removed at
+# the end, and sets `package` to the package's top.
+package=$PWD
+scratch=$(mktemp -d)
+trap 'rm -rf "$scratch"' EXIT
+cd "$scratch"
+
+# Runs a command, and only shows what it said if it fails.
+run() {
+  "$@" > said.txt 2>&1 || { cat said.txt; exit 1; }
+}
+
+# Moves into a new project that has added the package. The arguments are those of `stet new`.
+enter_new_project() {
+  cd "$scratch"
+  run stet new "$@"
+  cd "$1"
+  run stet add "$package" trees/reroot
+}
