@@ -3,6 +3,7 @@
 # program. Run it from the package's top.
 set -eu
 . test/helpers/projects.sh
+. "$package/test/helpers/calls.sh"
 
 enter_new_project middles package empty
 
@@ -57,3 +58,12 @@ cd "$scratch"
 run stet new program tool empty
 cd program
 run stet add ../middles my/middles
+
+enter_library_of_every_call
+for language in python c js wasm; do run stet release --lib $language -o dist/$language; done
+
+answers=$(for _ in $samples; do echo "$calls" | sed 's/.*|//'; done)
+for language in js wasm; do
+  prints "$answers" node --input-type=module \
+    -e "import { answers } from './dist/$language/index.js'; console.log(answers());"
+done

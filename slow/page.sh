@@ -2,6 +2,7 @@
 # Releases web pages that import the package. Run it from the package's top.
 set -eu
 . test/helpers/projects.sh
+. "$package/test/helpers/calls.sh"
 
 enter_new_project page web
 
@@ -30,3 +31,19 @@ view Page() {
 }
 END
 release_showing 3
+
+cat > site/src/app.stet <<'END'
+import ./call
+
+view Page() {
+  <p>{call.answer()}</p>
+}
+END
+
+# What's proved of a helper can depend on who else calls it, so each call gets a page to itself.
+for sample in $samples; do
+  echo "$calls" | while IFS='|' read -r call expected; do
+    module_answering $sample "$call" > site/src/call.stet
+    release_showing "$expected" < /dev/null
+  done
+done
