@@ -11,6 +11,7 @@ import ./outsider_rules {
 }
 import ./ranking { Candidate }
 import ./rooted { Position, Rooted }
+import ./ruled_out { ruled_out }
 import ./rules { are_roots, hangs_from_root, is_rehung }
 import ./sides { Sides, Summary, counted, summarize }
 import ./stretches { Stretch, is_listed, is_root_on }
@@ -218,12 +219,12 @@ fn tightest_place<Value: Owned, Label: Owned>(
       }
     }
 
-    count = intruder_count(sides[place.branch]) else continue
+    count = intruder_count(sides.get(place.branch) else ruled_out()) else continue
     if tightest is some((_, fewest)) and fewest <= count { continue }
     tightest = (place, count)
   }
 
-  tightest else never
+  tightest else ruled_out()
 }
 
 fn tally_sides<Value: Owned, Label: Owned>(
@@ -325,6 +326,7 @@ fn intruders_behind<Value: Owned, Label: Owned>(
   cut: Int,
   is_outsider: [Bool],
 ) -> List<Int> {
+  require is_outsider.size == tree.nodes.size
   proved require has_both_kinds(tree, is_outsider)
 
   claim result.all(leaf => 0 <= leaf < tree.nodes.size)
@@ -342,7 +344,7 @@ fn intruders_behind<Value: Owned, Label: Owned>(
     is_below[node] = above == cut or is_below[tree.branches[above].other_end(node)]
   }
 
-  outsider = is_outsider.find(true) else never
+  outsider = is_outsider.find(true) else ruled_out()
   var leaves = List<Int>()
   for node in 0..tree.nodes.size {
     invariant leaves == range_list(0, node).filter(other => intrudes(tree, cut, is_outsider, other))

@@ -1,5 +1,6 @@
 // Picks the root and its runners-up from a list of scored positions.
 import ./rooted { Position, Rooted, rehang }
+import ./ruled_out { ruled_out }
 import ./rules { are_roots, are_the_best, is_ranked, is_rehung }
 import ./tree { Tree }
 
@@ -26,6 +27,7 @@ pub fn choose<Value: Owned + Copy, Label: Owned + Copy>(
   claim are_roots(tree, result.alternatives)
 
   var ranked = best_distinct(candidates, alternatives + 1)
+  if ranked.is_empty() { ruled_out() }
   chosen = ranked.remove(0)
   Rooting { tree: rehang(tree, chosen.position), chosen, alternatives: ranked }
 }

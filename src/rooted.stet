@@ -4,6 +4,7 @@
 // is ever handed from one node to another, which is how rerooting usually misplaces them.
 part proofs/rooted
 
+import ./ruled_out { ruled_out }
 import ./rules {
   hangs_from_root, is_rehung, is_root, joins, lists_children, lists_parents_first, shares_length,
 }
@@ -102,7 +103,7 @@ pub fn point_on<Value: Owned, Label: Owned>(
   number: Int,
   distance: F64,
 ) -> Position {
-  proved require 0 <= number < tree.branches.size
+  require 0 <= number < tree.branches.size
 
   claim result is :on_branch(branch, at) and branch == number and identical(at, distance)
   claim is_root(tree, result)
@@ -159,7 +160,7 @@ fn split<Label: Owned + Copy>(
     degree(branches, node) == degree(old branches, node) + if node == middle { 2 } else { 0 }
   }
 
-  whole = branches[number]
+  whole = branches.get(number) else ruled_out()
   (near, far) = split_length(whole.length, distance)
   branches[number] = Branch { ..whole, to: middle, length: near }
   branches.push(Branch { ..whole, from: middle, length: far })
@@ -203,7 +204,7 @@ fn hang_from<Value: Owned + Copy, Label: Owned + Copy>(
       and originals.get(number) == kept.original
   }
 
-  walk = walk_from(root, values.size, branches) catch _ { never }
+  walk = walk_from(root, values.size, branches) catch _ { ruled_out() }
   spec whole_walk = walk
   rooted = Rooted {
     root,
@@ -229,9 +230,11 @@ fn hung_nodes<Value: Owned + Copy>(values: [Value?], walk: Walk) -> List<RootedN
   var nodes = List<RootedNode<Value>>()
   nodes.reserve(values.size)
   for node, value in values {
-    above = walk.above[node]
-    below = walk.touching[node].filter(number => above != number)
-    nodes.push(RootedNode { value, above, below, level: walk.levels[node] })
+    above = walk.above.get(node) else ruled_out()
+    touching = walk.touching.get(node) else ruled_out()
+    level = walk.levels.get(node) else ruled_out()
+    below = touching.filter(number => above != number)
+    nodes.push(RootedNode { value, above, below, level })
   }
 
   nodes
@@ -255,13 +258,14 @@ fn turned_branches<Label: Owned + Copy>(
   var turned = List<RootedBranch<Label>>()
   turned.reserve(branches.size)
   for number, branch in branches {
-    child = if walk.above[branch.to] == number { branch.to } else { branch.from }
+    above = walk.above.get(branch.to) else ruled_out()
+    child = if above == number { branch.to } else { branch.from }
     turned.push(RootedBranch {
       parent: branch.other_end(child),
       child,
       length: branch.length,
       label: branch.label,
-      original: originals[number],
+      original: originals.get(number) else ruled_out(),
     })
   }
 

@@ -4,6 +4,7 @@ part proofs/stretches
 
 import ./cuts { are_apart, cut_has_two_sides, divide_alike, one_branch_leads_there }
 import ./rooted { Position, point_on }
+import ./ruled_out { ruled_out }
 import ./rules { is_on, is_root }
 import ./tree { Tree, rounding_slack }
 import ./walk { degree, touches }
@@ -63,12 +64,13 @@ fn follow<Value: Owned, Label: Owned>(
     invariant far_end(tree, node, number) == far_end(tree, start, first)
     invariant steps_left(tree, node, number) + step < step_limit(tree)
 
-    length += tree.branches[number].length
-    node = tree.branches[number].other_end(node)
+    branch = tree.branches.get(number) else ruled_out()
+    length += branch.length
+    node = branch.other_end(node)
     number = onward(tree, node, number) else return (node, length)
   }
 
-  never
+  ruled_out()
 }
 
 // A way that never turns back goes up the stored walk for a while, and after that only down. So
@@ -95,7 +97,7 @@ fn halve<Value: Owned, Label: Owned>(
     invariant touches(tree.branches, number, node) and divide_alike(tree, number, first)
     invariant steps_left(tree, node, number) + step < step_limit(tree)
 
-    branch = tree.branches[number]
+    branch = tree.branches.get(number) else ruled_out()
     next = branch.other_end(node)
     following = onward(tree, next, number) else return halved_on(tree, node, number, remaining)
     if remaining < branch.length - slack { return halved_on(tree, node, number, remaining) }
@@ -109,7 +111,7 @@ fn halve<Value: Owned, Label: Owned>(
     number = following
   }
 
-  never
+  ruled_out()
 }
 
 // The middle is on the branch `number`, and `remaining` from its end at `node`.
@@ -119,6 +121,7 @@ fn halved_on<Value: Owned, Label: Owned>(
   number: Int,
   remaining: F64,
 ) -> Stretch {
+  require 0 <= number < tree.branches.size
   proved require touches(tree.branches, number, node)
 
   claim result.branch == number and is_root_on(tree, result.middle, number)
@@ -134,7 +137,7 @@ fn onward<Value: Owned, Label: Owned>(
   node: Int,
   arrived_by: Int,
 ) -> Int? {
-  proved require 0 <= node < tree.nodes.size
+  require 0 <= node < tree.nodes.size
 
   [one, other] = tree.walk.touching[node] else return none
   if one == arrived_by { other } else { one }

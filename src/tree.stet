@@ -1,4 +1,5 @@
 // An unrooted tree with branch lengths, and the user's data on its nodes and branches.
+import ./ruled_out { ruled_out }
 import ./walk { Branch, Walk, degree, is_cut_off, is_on_loop, is_tree, is_walk, walk_from }
 
 // A point this close to a node, as a share of the lengths that placed it, is taken to be the node.
@@ -96,14 +97,6 @@ pub fn Tree.new(take nodes: List<Value>, take branches: List<Branch<Label>>) -> 
   }
 
   Tree { nodes, branches, walk }
-}
-
-// This is `never`, but proved from claims for each importer's types. A guard in a generic function
-// that both the package and its importers call can't use those.
-fn ruled_out() -> never {
-  proved require false
-
-  never
 }
 
 // The branch or the node that a refusal names has the fault that it's said to have.

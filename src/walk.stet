@@ -2,11 +2,17 @@
 // which way each one points when the tree hangs from that node.
 part proofs/walk
 
+import ./ruled_out { ruled_out }
+
 // Joins the nodes numbered `from` and `to`. Which end is which makes no difference to the tree.
 pub data Branch<Label: Owned> { from: Int, to: Int, length: F64, label: Label }
 
 pub fn Branch.other_end(self, node: Int) -> Int {
   if node == @from { @to } else { @from }
+}
+
+fn Branch.is_within(self, node_count: Int) -> Bool {
+  0 <= @from < node_count and 0 <= @to < node_count
 }
 
 pub type ShapeError = not_connected(Int) | closes_loop(Int)
@@ -37,6 +43,7 @@ pub fn walk_from<Label: Owned>(top: Int, node_count: Size, branches: [Branch<Lab
   claim terminates
 
   touching = branches_by_node(node_count, branches)
+  if touching.size != node_count { ruled_out() }
   var above = List<Int?>.filled(node_count, none), levels = List.filled(node_count, 0)
   var order = List<Int>(), waiting: List<Int> = [top]
   spec var places = List.filled(node_count, -1)
@@ -51,6 +58,7 @@ pub fn walk_from<Label: Owned>(top: Int, node_count: Size, branches: [Branch<Lab
     invariant places.count(place => place < 0) == node_count - turn
 
     node = waiting.pop() else break
+    if not (0 <= node < node_count) { ruled_out() }
     spec places[node] = order.size
     order.push(node)
     for index, number in reverse touching[node] {
@@ -64,10 +72,11 @@ pub fn walk_from<Label: Owned>(top: Int, node_count: Size, branches: [Branch<Lab
         is_reached(branches[other].other_end(node), top, above)
       }
 
-      next = branches[number].other_end(node)
+      next = (branches.get(number) else ruled_out()).other_end(node)
+      if not (0 <= next < node_count) { ruled_out() }
       if next == top or above[next] is not none { continue }
       above[next] = number
-      levels[next] = levels[node] + 1
+      levels[next] = levels[node].checked_add(1) else ruled_out()
       waiting.push(next)
     }
   }
@@ -79,6 +88,7 @@ pub fn walk_from<Label: Owned>(top: Int, node_count: Size, branches: [Branch<Lab
 
   proof reaching_all_makes_a_tree(top, branches, above, levels)
   for number, branch in branches {
+    if not branch.is_within(node_count) { ruled_out() }
     if above[branch.from] != number and above[branch.to] != number {
       proof unused_is_on_loop(top, branches, above, levels, number)
       fail ShapeError.closes_loop(number)
@@ -102,6 +112,7 @@ fn branches_by_node<Label: Owned>(node_count: Size, branches: [Branch<Label>]) -
     invariant touching.size == node_count and lists_ends(branches[..number], touching)
     invariant every node, numbers in touching { numbers.size == degree(branches[..number], node) }
 
+    if not branch.is_within(node_count) { ruled_out() }
     touching[branch.from].push(number)
     touching[branch.to].push(number)
   }
