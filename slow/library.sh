@@ -20,13 +20,6 @@ END
 
 for language in python c js wasm; do run stet release --lib $language -o dist/$language; done
 
-prints() {
-  expected=$1
-  shift
-  run "$@"
-  echo "$expected" | diff - said.txt
-}
-
 cat > host.py <<'END'
 from stet_middles import middles
 

@@ -10,6 +10,14 @@ run() {
   "$@" > said.txt 2>&1 || { cat said.txt; exit 1; }
 }
 
+# Takes a text and a command, and checks that the command prints just that.
+prints() {
+  expected=$1
+  shift
+  run "$@"
+  echo "$expected" | diff - said.txt
+}
+
 # Moves into a new project that has added the package. The arguments are those of `stet new`.
 enter_new_project() {
   cd "$scratch"
