@@ -9,24 +9,92 @@ enter_new_project counter package empty
 cat > counter.stet <<'END'
 pub module
 
-import trees/reroot
+import trees/reroot { BadPosition, Branch, OutsiderError, ReadError, Tree, TreeError, WriteError }
 
-export fn count_trees(text: Str) -> Int fails reroot.ReadError {
+export fn count_trees(text: Str) -> Int fails ReadError {
   reroot.read_newick(text, :supports).size
+}
+
+export fn count_nodes(length: F64) -> Int fails TreeError {
+  Tree<Int, Int>.new([1, 2], [Branch { from: 0, to: 1, length, label: 0 }]).nodes.size
+}
+
+fn sample() -> Tree<Text, Text> {
+  trees = reroot.read_newick("((a:1,b:1)x:1,c:1,(d:1,e:1):1);", :names) catch e { panic("{e}") }
+  trees.first() else panic("a text has a tree")
+}
+
+export fn root_at(node: Int) -> Int fails BadPosition { reroot.at(sample(), :at_node(node)).root }
+
+export fn root_beside(one: Str, other: Str) -> Int fails OutsiderError {
+  reroot.beside_outsiders(sample(), [one, other], name => name).tree.root
+}
+
+export fn as_supports() -> Text fails WriteError {
+  reroot.write_newick(reroot.at_midpoint(sample()).tree, :supports, name => name, label => label)
 }
 END
 
-run stet release --lib python -o dist
-python3 -m zipfile -e dist/*.whl .
+for language in python c js wasm; do run stet release --lib $language -o dist/$language; done
+
+messages="ReadError: line 1, column 4: this length is negative or too large for a float
+TreeError: the length of branch 0 is negative or isn't finite
+BadPosition: node 2 is a leaf or doesn't exist, so it can't be the root
+OutsiderError: no branch divides the outsiders from the rest, because of b
+WriteError: inner node 1 is named x, which would be read as a support value"
 
 cat > host.py <<'END'
-from stet_counter import ReadError, count_trees
+import stet_counter as counter
 
-print(count_trees("(a:1,b:1);"))
-try:
-    count_trees("(a:-1,b:1);")
-except ReadError as error:
-    print(error.line, error.column)
+def refusal(name, function, *arguments):
+    try:
+        function(*arguments)
+    except getattr(counter, name) as error:
+        print(f"{name}: {error}")
+        return error
+
+error = refusal("ReadError", counter.count_trees, "(a:-1,b:1);")
+refusal("TreeError", counter.count_nodes, -1.0)
+refusal("BadPosition", counter.root_at, 2)
+refusal("OutsiderError", counter.root_beside, "a", "c")
+refusal("WriteError", counter.as_supports)
+print(counter.count_trees("(a:1,b:1);"), error.line, error.column)
 END
-prints "1
-1 4" python3 host.py
+python3 -m zipfile -e dist/python/*.whl .
+prints "$messages
+1 1 4" python3 host.py
+
+cat > host.mjs <<'END'
+const counter = await import(`./dist/${process.argv[2]}/index.js`);
+
+function refusal(name, ...call) {
+  const { error } = counter.attempt(...call);
+  if (error instanceof counter[name]) console.log(`${name}: ${error.message}`);
+  return error;
+}
+
+const { value } = refusal("ReadError", counter.countTrees, "(a:-1,b:1);");
+refusal("TreeError", counter.countNodes, -1);
+refusal("BadPosition", counter.rootAt, 2);
+refusal("OutsiderError", counter.rootBeside, "a", "c");
+refusal("WriteError", counter.asSupports);
+console.log(counter.countTrees("(a:1,b:1);"), value.line, value.column);
+END
+for language in js wasm; do
+  prints "$messages
+1 1 4" node host.mjs $language
+done
+
+cat > host.c <<'END'
+#include <stdio.h>
+#include "counter.h"
+
+int main(void) {
+  counter_IntOrReadError good = counter_count_trees((counter_Str){"(a:1,b:1);", 10});
+  counter_IntOrReadError bad = counter_count_trees((counter_Str){"(a:-1,b:1);", 11});
+  if (good.kind != counter_IntOrReadError_ok || bad.kind == counter_IntOrReadError_ok) return 1;
+  printf("%d %d %d\n", (int)good.ok, (int)bad.failed.line, (int)bad.failed.column);
+}
+END
+cc -iquote dist/c host.c dist/c/counter_rt.c dist/c/libcounter.a -pthread -lm -o host
+prints "1 1 4" ./host
