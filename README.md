@@ -23,7 +23,7 @@ That prints:
     (((((a:1,b:1)90:1,(c:1,d:1)80:1)70:1,e:1)60:1,g:1):0.5,f:0.5);
     ((a:1,(c:1,d:8)95:3):1,f:1);
 
-Every call can be used in a command, a server, a web page or a library of your own, even one that's built for another language.
+Every call can be used in a command, a server, a web page or a library of your own, even one that's built for another language. Your `export fn` can fail with any of the package's errors: `TreeError`, `BadPosition`, `OutsiderError`, `ReadError` and `WriteError`.
 
 You can also build a tree from your own data:
 
@@ -179,4 +179,4 @@ These are compared with slow and obvious versions on generated trees, or with wo
 - What a Newick text is read as, what's written, and what's refused and where. So it's only tested that every label separates the same leaves from text to text, and that what's written reads back the same.
 - How underscores stand for spaces, and that the choice changes no label, length, shape or refusal.
 
-test/large.stet roots trees of a million nodes, and test/large_newick.stet reads and writes them. test/add.sh adds the package to a new project, and checks that the examples above print what's shown. test/add_library.sh adds a library that makes every call to a program. The scripts in slow/ have to be run by hand. They release commands, web pages, libraries for Python, C, JavaScript and Wasm, and the package's main file.
+test/large.stet roots trees of a million nodes, and test/large_newick.stet reads and writes them. test/add.sh adds the package to a new project, and checks that the examples above print what's shown. test/add_library.sh adds a library that makes every call to a program, and test/export_errors.sh checks that each error can be exported. The scripts in slow/ have to be run by hand. They release commands, web pages, libraries for Python, C, JavaScript and Wasm, and the package's main file.

@@ -2,6 +2,8 @@
 
 pub module
 
+part src/errors
+
 must only panic explicitly
 must terminate
 
@@ -22,9 +24,10 @@ import ./src/walk
 
 pub type Branch<Label: Owned> = walk.Branch<Label>
 pub type Tree<Value: Owned, Label: Owned> = unrooted.Tree<Value, Label>
-pub type TreeError = unrooted.TreeError
 
-pub type Position = rooted.Position
+// A place for a root: a node that isn't a leaf, or a branch and a distance from its `from` end.
+pub type Position = at_node(Int) | on_branch(Int, F64)
+
 pub type Rooted<Value: Owned, Label: Owned> = rooted.Rooted<Value, Label>
 pub type RootedNode<Value: Owned> = rooted.RootedNode<Value>
 pub type RootedBranch<Label: Owned> = rooted.RootedBranch<Label>
@@ -32,15 +35,9 @@ pub type RootedBranch<Label: Owned> = rooted.RootedBranch<Label>
 pub type Candidate = ranking.Candidate
 pub type Rooting<Value: Owned, Label: Owned> = ranking.Rooting<Value, Label>
 
-pub type OutsiderError = outsiders.OutsiderError
-pub type Intrusion = outsiders.Intrusion
-
 pub type Style = newick_tokens.Style
 pub type Underscores = newick_tokens.Underscores
 pub type FormerRoots = newick_reading.FormerRoots
-pub type ReadError = newick_tokens.ReadError
-pub type ReadProblem = newick_tokens.ReadProblem
-pub type WriteError = newick_writing.WriteError
 
 // How many runners-up are returned, unless you ask for another number.
 pub const default_alternatives = 3
@@ -106,17 +103,6 @@ pub fn at_even_depths<Value: Owned + Copy, Label: Owned + Copy>(
   claim are_roots(tree, result.alternatives)
 
   ranking.choose(tree, even_depths.candidates(tree), alternatives)
-}
-
-pub data BadPosition { position: Position }
-
-BadPosition is Shown {
-  fn text(self) -> Text {
-    match @position {
-      :at_node(node) => "node {node} is a leaf or doesn't exist, so it can't be the root"
-      :on_branch(branch, distance) => "the tree has no point at {distance} along branch {branch}"
-    }
-  }
 }
 
 // Hangs the tree from a position of your choice. A position on a branch always splits it, even at

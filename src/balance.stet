@@ -1,7 +1,8 @@
 // Finds the point on each branch where the leaves on its two sides are equally deep.
+import ../reroot { Position }
 import ./cuts { sides_add_up }
 import ./ranking { Candidate }
-import ./rooted { Position, point_on }
+import ./rooted { point_on }
 import ./rules { are_roots, covers_every_branch }
 import ./sides { Sides, Summary, can_join, counted, summarize }
 import ./tree { Tree, rounding_slack }

@@ -2,9 +2,10 @@
 part proofs/newick_reading
 
 import scan { Scanner }
+import ../reroot { ReadError, ReadProblem }
 import ./newick_tokens {
-  ReadError, ReadProblem, Style, Underscores, eat_mark, read_bracketed_label, read_name,
-  read_number, read_word, refusal, skip_blanks,
+  Style, Underscores, eat_mark, read_bracketed_label, read_name, read_number, read_word, refusal,
+  skip_blanks,
 }
 import ./tree { Tree }
 import ./walk { Branch, has_no_crossing, is_tree }

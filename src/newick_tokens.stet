@@ -1,6 +1,7 @@
 // The smallest parts of a Newick text: words, lengths, and what's skipped between them. A word is a
 // name or a label, and an empty one means none.
 import scan { Scanner }
+import ../reroot { ReadError, ReadProblem }
 
 // What the text after a closing parenthesis means: the label of the branch above that node, or the
 // node's name.
@@ -8,39 +9,6 @@ pub type Style = supports | names
 
 // What an underscore in an unquoted name means: itself, or a space. In a label it's always itself.
 pub type Underscores = literal | as_spaces
-
-// Why a text is refused.
-pub type ReadProblem =
-  | no_tree
-  | expected(Text)
-  | unclosed_quote
-  | unclosed_bracket
-  | missing_length
-  | bad_length
-  | too_long
-  | too_few_children
-  | two_labels(Text, Text)
-
-// Lines and columns count from 1, and a column counts characters.
-pub data ReadError { reason: ReadProblem, line: Int, column: Int }
-
-ReadError is Shown {
-  fn text(self) -> Text {
-    reason = match @reason {
-      :no_tree => "the text has no tree"
-      :expected(what) => "expected {what}"
-      :unclosed_quote => "this quote is never closed"
-      :unclosed_bracket => "this square bracket is never closed"
-      :missing_length => "a branch needs a length"
-      :bad_length => "this length is negative or too large for a float"
-      :too_long => "this tree's lengths add up to more than half of the largest float"
-      :too_few_children => "the top of a tree needs at least two children"
-      :two_labels(one, other) => "one branch has two labels, {one} and {other}"
-    }
-
-    "line {@line}, column {@column}: {reason}"
-  }
-}
 
 pub fn refusal(scanner: Scanner, offset: Size, take reason: ReadProblem) -> ReadError {
   position = scan.position(scanner.text, offset)

@@ -1,31 +1,8 @@
 // Writes a rehung tree as Newick, unless it wouldn't read back the same.
+import ../reroot { WriteError }
 import ./newick_tokens { Style, Underscores, write_name, write_word }
 import ./rooted { Rooted }
 import ./tree { max_total_length }
-
-// Why a tree isn't written. Each number is a branch's, except in `inner_name` and `not_a_tree`,
-// where it's a node's. The last is only for a tree that was edited, and so is `bad_length`.
-pub type WriteError =
-  | inner_name(Int, Text)
-  | label_like_comment(Int, Text)
-  | bad_length(Int)
-  | too_long(Int)
-  | not_a_tree(Int)
-
-WriteError is Shown {
-  fn text(self) -> Text {
-    match self {
-      :inner_name(node, name) =>
-        "inner node {node} is named {name}, which would be read as a support value"
-      :label_like_comment(branch, label) =>
-        "branch {branch} is labeled {label}, which would be read as a comment"
-      :bad_length(branch) => "the length of branch {branch} is negative or isn't finite"
-      :too_long(branch) =>
-        "with branch {branch}, the lengths add up to more than half of the largest float"
-      :not_a_tree(node) => "at node {node}, this isn't a tree whose root has two children or more"
-    }
-  }
-}
 
 // A node that's being written, the branch that led to it, and how many of its children are begun.
 type Visit { node: Int, above: Int?, begun: Size }

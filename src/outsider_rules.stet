@@ -1,6 +1,6 @@
 // The terms that the claims about outsiders are written in.
+import ../reroot { Intrusion, OutsiderError }
 import ./cuts { are_apart, count_beyond }
-import ./outsiders { Intrusion, OutsiderError }
 import ./ranking { Candidate }
 import ./rooted { Rooted }
 import ./rules { hangs_from_root }

@@ -1,6 +1,7 @@
 // Scores a root by how many leaves it puts on the wrong side, given which of them are outsiders.
 part proofs/outsiders
 
+import ../reroot { Intrusion, OutsiderError, Position }
 import ./cuts {
   are_apart, count_beyond, count_is_size, count_is_zero, cut_has_two_sides, divide_alike, is_under,
   one_branch_leads_there, toward,
@@ -10,42 +11,13 @@ import ./outsider_rules {
   keeps_together, named_leaves, other_leaves, sets_apart, top_branch,
 }
 import ./ranking { Candidate }
-import ./rooted { Position, Rooted }
+import ./rooted { Rooted }
 import ./ruled_out { ruled_out }
 import ./rules { are_roots, hangs_from_root, is_rehung }
 import ./sides { Sides, Summary, counted, summarize }
 import ./stretches { Stretch, is_listed, is_root_on }
 import ./tree { Tree }
 import ./walk { degree }
-
-pub type OutsiderError =
-  | no_outsiders
-  | only_outsiders
-  // No leaf has these names. Skipping a misspelled one could silently move the root.
-  | unknown_names(List<Text>)
-  | intruders(Intrusion)
-
-// The fewest leaves that would have to join the outsiders for one branch to divide them from the
-// rest.
-pub data Intrusion {
-  // Their numbers, in rising order, and their names in the same order.
-  leaves: List<Int>,
-  names: List<Text>,
-  // Where the root would be if they did join.
-  position: Position,
-}
-
-OutsiderError is Shown {
-  fn text(self) -> Text {
-    match self {
-      :no_outsiders => "no outsiders were named"
-      :only_outsiders => "every leaf was named as an outsider"
-      :unknown_names(names) => "no leaf is named {names.join(" or ")}"
-      :intruders(intrusion) =>
-        "no branch divides the outsiders from the rest, because of {intrusion.names.join(", ")}"
-    }
-  }
-}
 
 type Tally { outsiders: Size, insiders: Size }
 

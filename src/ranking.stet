@@ -1,5 +1,6 @@
 // Picks the root and its runners-up from a list of scored positions.
-import ./rooted { Position, Rooted, rehang }
+import ../reroot { Position }
+import ./rooted { Rooted, rehang }
 import ./ruled_out { ruled_out }
 import ./rules { are_roots, are_the_best, is_ranked, is_rehung }
 import ./tree { Tree }

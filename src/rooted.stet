@@ -4,6 +4,7 @@
 // is ever handed from one node to another, which is how rerooting usually misplaces them.
 part proofs/rooted
 
+import ../reroot { Position }
 import ./ruled_out { ruled_out }
 import ./rules {
   hangs_from_root, is_rehung, is_root, joins, lists_children, lists_parents_first, shares_length,
@@ -13,9 +14,6 @@ import ./walk {
   Branch, Walk, degree, has_a_branch, has_ends, is_rising, is_tree, is_walk,
   stays_a_tree_when_split, walk_from,
 }
-
-// A place for a root: a node that isn't a leaf, or a branch and a distance from its `from` end.
-pub type Position = at_node(Int) | on_branch(Int, F64)
 
 pub data RootedNode<Value: Owned> {
   // This is none only for a root that was added to split a branch.

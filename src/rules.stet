@@ -1,7 +1,8 @@
 // The terms that the claims are written in. They say what a rehung tree and a ranking are, without
 // saying how to make one.
+import ../reroot { Position }
 import ./ranking { Candidate, Rooting }
-import ./rooted { Position, Rooted, RootedBranch }
+import ./rooted { Rooted, RootedBranch }
 import ./tree { Tree }
 import ./walk { Branch, degree, is_rising, touches }
 

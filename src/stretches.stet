@@ -2,8 +2,9 @@
 // All of its branches divide the leaves in the same way, so it counts as one place for a root.
 part proofs/stretches
 
+import ../reroot { Position }
 import ./cuts { are_apart, cut_has_two_sides, divide_alike, one_branch_leads_there }
-import ./rooted { Position, point_on }
+import ./rooted { point_on }
 import ./ruled_out { ruled_out }
 import ./rules { is_on, is_root }
 import ./tree { Tree, rounding_slack }

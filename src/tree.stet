@@ -1,4 +1,5 @@
 // An unrooted tree with branch lengths, and the user's data on its nodes and branches.
+import ../reroot { TreeError }
 import ./ruled_out { ruled_out }
 import ./walk { Branch, Walk, degree, is_cut_off, is_on_loop, is_tree, is_walk, walk_from }
 
@@ -26,29 +27,6 @@ pub type Tree<Value: Owned, Label: Owned> {
   claim @branches.size > 0 and is_tree(@nodes.size, @branches)
   claim is_walk(0, @nodes.size, @branches, @walk)
   claim every branch in @branches { branch.length >= 0.0 and branch.length.is_finite() }
-
-// Why a list of nodes and branches isn't a tree that can be rooted. Each number is a branch's,
-// except in `not_connected`, where it's that of a node which can't be reached from node 0.
-pub type TreeError =
-  | no_branches
-  | unknown_end(Int)
-  | bad_length(Int)
-  | too_long
-  | not_connected(Int)
-  | closes_loop(Int)
-
-TreeError is Shown {
-  fn text(self) -> Text {
-    match self {
-      :no_branches => "a tree needs at least one branch"
-      :unknown_end(branch) => "branch {branch} ends at a node that doesn't exist"
-      :bad_length(branch) => "the length of branch {branch} is negative or isn't finite"
-      :too_long => "the lengths add up to more than half of the largest float"
-      :not_connected(node) => "node {node} isn't connected to node 0"
-      :closes_loop(branch) => "branch {branch} closes a loop"
-    }
-  }
-}
 
 pub fn Tree.new(take nodes: List<Value>, take branches: List<Branch<Label>>) -> Tree<Value, Label>
     fails TreeError {
