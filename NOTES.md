@@ -15,6 +15,7 @@
 9. What's written reads back, in the same style and with the same choice about underscores, as the same tree, with the same names, labels and exact lengths. What couldn't is refused.
 10. No text makes reading crash or hang.
 11. Letting underscores stand for spaces never changes a label, a length or the shape of a tree, and it's off unless I ask for it.
+12. No annotation inside a tree is dropped unless I ask for that.
 
 ## Other rules that a user would notice
 - The closest alternatives are the runners-up by the measure that chose the root, and not the places nearest to it in the tree. For the midpoint these are the same.
@@ -36,8 +37,9 @@
 - A length may have a sign, and needs digits on only one side of its point. It's read as the nearest float. It's written with an exponent if it's below 1e-6 or at least 1e21, and -0 is written as 0.
 - When underscores stand for spaces, a refusal's line and column still point into the text as it was given, and a space in an unquoted name is still refused.
 - A label in square brackets is spelled like any other. So `a:3['two words']` is read and written with its quotes, and `a:3[two words]` is refused.
-- Quotes don't let a label in square brackets begin with `&`. So `a:3['&x']` holds a comment, and writing a label that would have to go there is refused.
-- Only the first square brackets after a length can hold a label, so `a:3[&x][100]` has none. The same label given twice for one branch counts once.
+- Quotes don't let a label in square brackets begin with `&`. So `a:3['&x']` holds a comment, and writing a label that would have to go there is refused. That comment begins with a quote, so it's no annotation, and is skipped.
+- Only the first square brackets after a length can hold a label, so `a:3[&x][100]` has none when annotations are dropped. The same label given twice for one branch counts once.
+- A text with an annotation and another fault is refused for the one that's met first as it's read. A square bracket that's never closed is refused as that, even if `&` comes next.
 - The top's length and label have to be well formed, but that length may be negative or too large.
 - A negative length is refused even if removing the former root would add it to a larger one.
 - A refusal of a whole tree points to where that tree begins. That's for too few children at the top, too much length in all, or two labels on a joined branch.

@@ -95,10 +95,10 @@ Newick puts a branch's support value where a node's name would go, so both calls
 `read_newick(text, style)` returns each tree in the text, in order, as a `Tree<Text, Text>`. Nodes are numbered in the order they begin, so `at(tree, :at_node(0))` hangs a tree from its top.
 
 - Names and labels are kept exactly, unless you ask for [underscores as spaces](#underscores-for-spaces), and an empty one means none. One that has white space or any of `()[]':;,` needs single quotes, with its own quotes doubled. That goes for a label in square brackets too.
-- Every branch needs a length. In either style, square brackets that come next after it hold the branch's label, unless that would begin with `&`. All others are comments, and don't nest.
+- Every branch needs a length. In either style, square brackets that come next after it hold the branch's label, unless that would begin with `&`. All others are [comments](#comments-and-annotations), and don't nest.
 - The top has no branch, so a length or a label there is skipped. A name is kept.
 - A top with two children is a former root, and stays unless you pass `former_roots: :remove`. Then it goes, with its name, and its two branches become one, with the sum of their lengths and the label that either has. Node 0 is then its first child, which may be a leaf.
-- One bad tree refuses the whole text, with a `ReadError` that has the `reason`, `line` and `column`. That's for text that isn't Newick or has no tree, a missing length, a top with fewer than two children, two different labels for one branch, or lengths that `Tree.new` would refuse.
+- One bad tree refuses the whole text, with a `ReadError` that has the `reason`, `line` and `column`. That's for text that isn't Newick or has no tree, a missing length, a top with fewer than two children, two different labels for one branch, an annotation, or lengths that `Tree.new` would refuse.
 
 `write_newick(rooted, style, name_of, label_of)` returns one tree, with children in the order of `below`. Your two functions turn a node's value and a branch's label into text. It quotes only where it must, and gives a length the fewest digits that read back the same. What wouldn't read back the same is refused, with a `WriteError` that has the node's or the branch's number:
 
@@ -107,6 +107,35 @@ Newick puts a branch's support value where a node's name would go, so both calls
 - Lengths that couldn't be read, or links that you've edited to make no tree.
 
 A tree of a million nodes, however deep, is read, rooted and written in a few seconds.
+
+### Comments and annotations
+
+An annotation is a comment whose first character, white space aside, is `&`, as in `[&&NHX:B=100]`. Many programs write their support values that way, but the text doesn't say whether such data belongs to a node or a branch. So in either style, an annotation inside a tree's outermost parentheses refuses the whole text, with the reason `:annotation` and the line and column of its `[`. The default is `annotations: :refuse`. If you can do without them, pass `annotations: :drop`.
+
+```stet
+import trees/reroot
+
+fn main() {
+  text = "((a:1,b:1):1[&&NHX:B=100],c:1,d:1);"
+
+  for tree in reroot.read_newick(text, :supports, annotations: :drop) {
+    rooted = reroot.at(tree, :at_node(0))
+    Console.print(reroot.write_newick(rooted, :supports, name => name, label => label))
+  }
+
+  _ = reroot.read_newick(text, :supports) catch e {
+    Console.print("{e}")
+    return
+  }
+}
+```
+
+That prints:
+
+    ((a:1,b:1):1,c:1,d:1);
+    line 1, column 13: this annotation can't be kept, but annotations can be dropped on request
+
+Annotations outside those parentheses, such as a leading `[&U]`, are always dropped. **So are all other comments, even if they hold a number.** In `(a:1,b:1)[100]:1`, the 100 comes before the length, so it's no label, and is lost without a word.
 
 ### Underscores for spaces
 
@@ -177,6 +206,7 @@ These are compared with slow and obvious versions on generated trees, or with wo
 - `beside_outsiders` only calls `name_of` on leaves.
 - In `preorder`, all that hangs below a node follows it directly.
 - What a Newick text is read as, what's written, and what's refused and where. So it's only tested that every label separates the same leaves from text to text, and that what's written reads back the same.
+- That an annotation inside a tree is refused, unless you ask for it to be dropped.
 - How underscores stand for spaces, and that the choice changes no label, length, shape or refusal.
 
 test/large.stet roots trees of a million nodes, and test/large_newick.stet reads and writes them. test/add.sh adds the package to a new project, and checks that the examples above print what's shown. test/add_library.sh adds a library that makes every call to a program, and test/export_errors.sh checks that each error can be exported. The scripts in slow/ have to be run by hand. They release commands, web pages, libraries for Python, C, JavaScript and Wasm, and the package's main file.

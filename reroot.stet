@@ -37,6 +37,7 @@ pub type Rooting<Value: Owned, Label: Owned> = ranking.Rooting<Value, Label>
 
 pub type Style = newick_tokens.Style
 pub type Underscores = newick_tokens.Underscores
+pub type Annotations = newick_tokens.Annotations
 pub type FormerRoots = newick_reading.FormerRoots
 
 // How many runners-up are returned, unless you ask for another number.
@@ -125,16 +126,20 @@ pub fn at<Value: Owned + Copy, Label: Owned + Copy>(
 // 0 is its first child.
 //
 // With `underscores: :as_spaces`, each underscore in an unquoted name is read as a space.
+//
+// An annotation is a comment that begins with &. One inside a tree's parentheses refuses the text,
+// unless you pass `annotations: :drop`.
 pub fn read_newick(
   text: Str,
   style: Style,
   former_roots: FormerRoots = :keep,
   underscores: Underscores = :literal,
+  annotations: Annotations = :refuse,
 ) -> List<Tree<Text, Text>> fails ReadError {
   claim never panics
   claim terminates
 
-  newick_reading.read_trees(text, style, former_roots, underscores)
+  newick_reading.read_trees(text, style, former_roots, underscores, annotations)
 }
 
 // Returns the tree as Newick text that reads back the same in this style, and with this choice of

@@ -76,6 +76,7 @@ pub type ReadProblem =
   | too_long
   | too_few_children
   | two_labels(Text, Text)
+  | annotation
 
 // Lines and columns count from 1, and a column counts characters.
 pub data ReadError { reason: ReadProblem, line: Int, column: Int }
@@ -92,6 +93,7 @@ ReadError is Shown {
       :too_long => "this tree's lengths add up to more than half of the largest float"
       :too_few_children => "the top of a tree needs at least two children"
       :two_labels(one, other) => "one branch has two labels, {one} and {other}"
+      :annotation => "this annotation can't be kept, but annotations can be dropped on request"
     }
 
     "line {@line}, column {@column}: {reason}"

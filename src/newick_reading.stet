@@ -4,14 +4,17 @@ part proofs/newick_reading
 import scan { Scanner }
 import ../reroot { ReadError, ReadProblem }
 import ./newick_tokens {
-  Style, Underscores, eat_mark, read_bracketed_label, read_name, read_number, read_word, refusal,
-  skip_blanks,
+  Annotations, Style, Underscores, eat_mark, read_bracketed_label, read_name, read_number,
+  read_word, refusal, skip_blanks,
 }
 import ./tree { Tree }
 import ./walk { Branch, has_no_crossing, is_tree }
 
 // What becomes of a top with two children.
 pub type FormerRoots = keep | remove
+
+// Annotations outside a tree's outermost parentheses, such as a leading [&U], are always dropped.
+const outside: Annotations = :drop
 
 // A tree as far as it's been read. Nodes are numbered in the order they begin, so the top is 0, and
 // branch n leads down to node n + 1. That's the way back up too, so reading needs no stack.
@@ -28,27 +31,32 @@ pub fn read_trees(
   style: Style,
   former_roots: FormerRoots,
   underscores: Underscores,
+  annotations: Annotations,
 ) -> List<Tree<Text, Text>> fails ReadError {
   // Some editors begin a file with a byte order mark, which would be taken for a name.
   var scanner = scan.new(text.trim_prefix("\u{feff}")), trees = List<Tree<Text, Text>>()
   loop {
     decreases scanner.remaining()
 
-    start = skip_blanks(edit scanner)
+    start = skip_blanks(edit scanner, outside)
     if scanner.is_at_end() {
       if trees.is_empty() { fail refusal(scanner, start, :no_tree) }
       return trees
     }
 
-    draft = read_draft(edit scanner, style, underscores)
+    draft = read_draft(edit scanner, style, underscores, annotations)
     tree = draft.finished(former_roots) catch reason { fail refusal(scanner, start, reason) }
     trees.push(tree)
   }
 }
 
 // Reads one tree, and its semicolon.
-fn read_draft(edit scanner: Scanner, style: Style, underscores: Underscores) -> Draft
-    fails ReadError {
+fn read_draft(
+  edit scanner: Scanner,
+  style: Style,
+  underscores: Underscores,
+  annotations: Annotations,
+) -> Draft fails ReadError {
   claim if succeeds { scanner.remaining() < old scanner.remaining() }
 
   // A node is closed once its children have been read.
@@ -56,22 +64,23 @@ fn read_draft(edit scanner: Scanner, style: Style, underscores: Underscores) -> 
   loop {
     decreases scanner.remaining()
 
-    if not is_closed and eat_mark(edit scanner, "(") {
+    here = if node == 0 { outside } else { annotations }
+    if not is_closed and eat_mark(edit scanner, "(", here) {
       node = draft.add_child(node)
       continue
     }
 
-    _ = skip_blanks(edit scanner)
+    _ = skip_blanks(edit scanner, here)
     is_label = is_closed and style == :supports
     word = if is_label { read_word(edit scanner) } else { read_name(edit scanner, underscores) }
     if not is_label { draft.names[node] = word }
     if node == 0 { break }
 
-    (length, label) = read_branch(edit scanner, if is_label { word } else { "" })
+    (length, label) = read_branch(edit scanner, if is_label { word } else { "" }, annotations)
     parent = draft.branches[node - 1].from
     draft.branches[node - 1] = Branch { from: parent, to: node, length, label }
 
-    is_closed = eat_mark(edit scanner, ")")
+    is_closed = eat_mark(edit scanner, ")", annotations)
     if is_closed {
       node = parent
     } else if scanner.eat(",") {
@@ -82,13 +91,13 @@ fn read_draft(edit scanner: Scanner, style: Style, underscores: Underscores) -> 
   }
 
   // The top has no branch for these to belong to.
-  if eat_mark(edit scanner, ":") {
-    _ = skip_blanks(edit scanner)
+  if eat_mark(edit scanner, ":", outside) {
+    _ = skip_blanks(edit scanner, outside)
     _ = read_number(edit scanner)
     _ = read_bracketed_label(edit scanner)
   }
 
-  if not eat_mark(edit scanner, ";") {
+  if not eat_mark(edit scanner, ";", outside) {
     fail refusal(scanner, scanner.offset(), :expected("a semicolon"))
   }
 
@@ -106,16 +115,17 @@ fn Draft.add_child(edit self, parent: Int) -> Int {
 }
 
 // Returns a branch's length and label. `support` is the label that came before them, if any.
-fn read_branch(edit scanner: Scanner, support: Str) -> (F64, Text) fails ReadError {
+fn read_branch(edit scanner: Scanner, support: Str, annotations: Annotations) -> (F64, Text)
+    fails ReadError {
   claim scanner.remaining() <= old scanner.remaining()
 
-  if not eat_mark(edit scanner, ":") {
+  if not eat_mark(edit scanner, ":", annotations) {
     is_over = scanner.peek() is some(',' | ')')
     reason: ReadProblem = if is_over { :missing_length } else { :expected("a colon and a length") }
     fail refusal(scanner, scanner.offset(), reason)
   }
 
-  start = skip_blanks(edit scanner)
+  start = skip_blanks(edit scanner, annotations)
   length = read_number(edit scanner) else fail refusal(scanner, start, :bad_length)
   if not (length >= 0.0 and length.is_finite()) { fail refusal(scanner, start, :bad_length) }
 

@@ -10,6 +10,10 @@ pub type Style = supports | names
 // What an underscore in an unquoted name means: itself, or a space. In a label it's always itself.
 pub type Underscores = literal | as_spaces
 
+// What becomes of a comment that begins with &, inside a tree. It may hold data, such as a support
+// value, and the text doesn't say whether that's a node's or a branch's.
+pub type Annotations = refuse | drop
+
 pub fn refusal(scanner: Scanner, offset: Size, take reason: ReadProblem) -> ReadError {
   position = scan.position(scanner.text, offset)
   ReadError { reason, line: position.line, column: position.column }
@@ -20,7 +24,7 @@ fn needs_quotes(char: Char) -> Bool {
 }
 
 // Skips white space and comments, and returns the offset of what follows them.
-pub fn skip_blanks(edit scanner: Scanner) -> Size fails ReadError {
+pub fn skip_blanks(edit scanner: Scanner, annotations: Annotations) -> Size fails ReadError {
   claim scanner.remaining() <= old scanner.remaining()
 
   loop {
@@ -29,8 +33,10 @@ pub fn skip_blanks(edit scanner: Scanner) -> Size fails ReadError {
     skip_spaces(edit scanner)
     start = scanner.offset()
     if not scanner.eat("[") { return start }
-    _ = scanner.eat_until(']')
+    skip_spaces(edit scanner)
+    is_annotation = scanner.eat_until(']').starts_with("&")
     if not scanner.eat("]") { fail refusal(scanner, start, :unclosed_bracket) }
+    if is_annotation and annotations == :refuse { fail refusal(scanner, start, :annotation) }
   }
 }
 
@@ -41,11 +47,12 @@ fn skip_spaces(edit scanner: Scanner) {
 }
 
 // Skips blanks, and then `mark` if it comes next.
-pub fn eat_mark(edit scanner: Scanner, mark: Str) -> Bool fails ReadError {
+pub fn eat_mark(edit scanner: Scanner, mark: Str, annotations: Annotations) -> Bool
+    fails ReadError {
   claim scanner.remaining() <= old scanner.remaining()
   claim if succeeds and result { scanner.remaining() <= old scanner.remaining() - mark.size }
 
-  _ = skip_blanks(edit scanner)
+  _ = skip_blanks(edit scanner, annotations)
   scanner.eat(mark)
 }
 
@@ -108,7 +115,7 @@ pub fn read_number(edit scanner: Scanner) -> F64? fails ReadError {
 }
 
 // Reads the label in square brackets that may follow a length. Brackets whose label would begin
-// with & are left to be skipped as a comment.
+// with & are a comment, and are left for `skip_blanks`.
 pub fn read_bracketed_label(edit scanner: Scanner) -> Text fails ReadError {
   claim scanner.remaining() <= old scanner.remaining()
 

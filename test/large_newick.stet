@@ -75,6 +75,12 @@ fn main() {
   try_underscores("(" + "a_b:1[x_y],".repeat(million) + "'c_d':2);", "a b")
   try_underscores("(" + "_".repeat(million) + ":1,b:2);", " ".repeat(million))
 
+  annotated = "(" + "a:1[&x],".repeat(million) + "b:2);"
+  dropped = reroot.read_newick(annotated, :supports, annotations: :drop)[0]
+  insist(dropped.branches.size == million + 1, "a million annotations are dropped")
+  try_refused(annotated, 5)
+  try_refused("(" + "a[c]:1,".repeat(million) + "[" + " ".repeat(million) + "&]b:2);", 7_000_002)
+
   for mark in ["(", " ", "[]"] { try_refused(mark.repeat(million), mark.size * million + 1) }
   for mark in ["[", ")", ";"] { try_refused(mark.repeat(million), 1) }
   try_refused("(a:" + "9".repeat(million) + ",b:1);", 4)

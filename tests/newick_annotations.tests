@@ -1,6 +1,6 @@
 // Annotations, which are comments that begin with &.
 import random
-import reroot { Style }
+import reroot { Annotations, ReadError, Style }
 
 test "a support value in an annotation isn't lost without a word" {
   (text, column) = each(
@@ -9,13 +9,55 @@ test "a support value in an annotation isn't lost without a word" {
     ("((a:1,b:1)[ &prob=0.98]:1,c:1,d:1);", 11),
   )
 
-  expect refused_at(text, each(Style.all)) == (1, column)
+  style = each(Style.all)
+  expect refused_at(text, style) == (1, column)
+  expect from_top(text, style, :drop) == ["((a:1,b:1):1,c:1,d:1);"]
 }
 
-// Returns the line and column of the refusal, or none if the text is read.
+// Returns the line and column of the annotation that's refused, or none if the text is read.
 fn refused_at(text: Str, style: Style) -> (Int, Int)? {
-  _ = reroot.read_newick(text, style) catch e { return (e.line, e.column) }
+  _ = reroot.read_newick(text, style) catch e {
+    expect e.reason == :annotation
+    return (e.line, e.column)
+  }
+
   none
+}
+
+fn from_top(text: Str, style: Style, annotations: Annotations) -> List<Text> {
+  reroot.read_newick(text, style, annotations: annotations).map(tree => {
+    reroot.write_newick(reroot.at(tree, :at_node(0)), style, name => name, label => label)
+  })
+}
+
+test "the refusal says that annotations can be dropped" {
+  expect "{ReadError { reason: :annotation, line: 1, column: 3 }}"
+    == "line 1, column 3: this annotation can't be kept, but annotations can be dropped on request"
+}
+
+test "annotations outside a tree, and all other comments, are skipped" {
+  annotations = each(Annotations.all)
+  text = "[&U] ((a:1,b:1)90:1,c[checked by hand]:1,'[&d]':1)[&x];"
+  expect from_top(text, :supports, annotations) == ["((a:1,b:1)90:1,c:1,'[&d]':1);"]
+
+  comment = each("[100]", "[]", "[x&]", "['&x']", "[[&x]", "[ ]")
+  expect from_top("((a:1,b:1){comment}:1,c:1);", :supports, annotations) == ["((a:1,b:1):1,c:1);"]
+}
+
+test "the first annotation inside any tree refuses the whole text" {
+  text = "(a:1,b:1)[&x];\n[&R] (a[&x]:1,b:1[&y]);"
+  style = each(Style.all)
+  expect refused_at(text, style) == (2, 8)
+  expect from_top(text, style, :drop) == ["(a:1,b:1);", "(a:1,b:1);"]
+}
+
+test "a text with an annotation and another fault is refused for the one that's met first" {
+  expect refused_at(each("(a[&x],b:1);", "(a[&x]:-1,b:1);", "(a[&x]:1);"), :names) == (1, 3)
+  expect reroot.read_newick("(a:-1[&x],b:1);", :names) fails ReadError { reason: :bad_length, .. }
+  expect reroot.read_newick("(a[&x:1,b:1);", :names) fails ReadError {
+    reason: :unclosed_bracket,
+    ..,
+  }
 }
 
 // Makes a tree with any kind of name and label, as a list of the parts that blanks may separate.
@@ -38,8 +80,10 @@ fn random_parts(edit rng: random.Rng, depth: Int) -> List<Text> {
   parts + [")", words[rng.below(words.size)]]
 }
 
-fn reading(text: Str, style: Style) -> Text {
-  "{reroot.read_newick(text, style).map(tree => (tree.nodes, tree.branches))}"
+// What a text is read as, or why it's refused.
+fn reading(text: Str, style: Style, annotations: Annotations = :refuse) -> Text {
+  trees = reroot.read_newick(text, style, annotations: annotations) catch e { return "{e.reason}" }
+  "{trees.map(tree => (tree.nodes, tree.branches))}"
 }
 
 fn line_and_column_after(text: Str) -> (Int, Int) {
@@ -53,16 +97,22 @@ test "an annotation is refused anywhere inside a tree, and skipped anywhere else
 ) {
   var rng = random.new(seed)
   parts = random_parts(edit rng, 2) + [":", "1", ";", "\n"] + random_parts(edit rng, 1) + [";"]
+  expect refused_at(parts.join(""), style) is none
   plain = reading(parts.join(""), style)
   annotations: List<Text> = ["[&]", "[&&NHX:B=9]", "[ &x]", "[\r\n\u{a0}&it's]", "[&[(;]"]
 
   for gap in 0..=parts.size {
     before = parts[..gap].join("")
-    text = before + annotations[rng.below(annotations.size)] + parts[gap..].join("")
+    after = parts[gap..].join("")
+    text = before + annotations[rng.below(annotations.size)] + after
     if parts[..gap].count(part => part == "(") > parts[..gap].count(part => part == ")") {
       expect refused_at(text, style) == line_and_column_after(before)
     } else {
       expect reading(text, style) == plain
     }
+
+    // Dropped, it's like a comment that can't be taken for a label. Either makes a comment of a
+    // label that follows it, which may then end too soon.
+    expect reading(text, style, :drop) == reading(before + "['&']" + after, style)
   }
 }

@@ -53,7 +53,9 @@ test "a support value can end up on a leaf's branch" {
 
 test "a tree is hung from its top" {
   text = "[&U] ('Homo sapiens':1e-2, 'it''s':0.50[&rate=2], (E_coli:2.0,'x':0.1)98.5/100:3)100:0.0;"
-  expect write(reroot.at(read(text, :supports), :at_node(0)), :supports)
+  expect read(text, :supports) fails ReadError { reason: :annotation, line: 1, column: 40 }
+  tree = reroot.read_newick(text, :supports, annotations: :drop)[0]
+  expect write(reroot.at(tree, :at_node(0)), :supports)
     == "('Homo sapiens':0.01,'it''s':0.5,(E_coli:2,x:0.1)98.5/100:3);"
 }
 

@@ -1,4 +1,4 @@
-import reroot { FormerRoots, ReadError, Style, Tree }
+import reroot { Annotations, FormerRoots, ReadError, Style, Tree }
 
 // Lists the nodes' names, and then each branch as from-to:length[label].
 fn listed(tree: Tree<Text, Text>) -> Text {
@@ -10,8 +10,16 @@ fn listed(tree: Tree<Text, Text>) -> Text {
   "{tree.nodes.join("|")} {branches.join(" ")}"
 }
 
-fn read(text: Str, style: Style = :supports, former_roots: FormerRoots = :keep) -> Text {
-  trees = reroot.read_newick(text, style, former_roots) catch e { return "{e}" }
+fn read(
+  text: Str,
+  style: Style = :supports,
+  former_roots: FormerRoots = :keep,
+  annotations: Annotations = :refuse,
+) -> Text {
+  trees = reroot.read_newick(text, style, former_roots, :literal, annotations) catch e {
+    return "{e}"
+  }
+
   trees.map(tree => listed(tree)).join("; ")
 }
 
@@ -40,7 +48,9 @@ test "names and labels are kept exactly" {
 test "white space and comments are skipped between any two parts" {
   gap = each(" ", "\t\r\n", "\u{b}\u{a0}\u{2028}", "[&x]", " [&a,b:(';] [c] ", "[&[]")
   parts = ["", "(", "(", "a", ":", "1", ")", "90", ":", "2", ",", "'b'", ":", "3", ")", ";", ""]
-  expect read(parts.join(gap)) == "||a|b 0-1:2[90] 1-2:1 0-3:3"
+  expected = "||a|b 0-1:2[90] 1-2:1 0-3:3"
+  expect read(parts.join(gap), annotations: :drop) == expected
+  if not gap.has('&') { expect read(parts.join(gap)) == expected }
 }
 
 test "only the square brackets that come next after a length hold a label" {
@@ -53,13 +63,16 @@ test "only the square brackets that come next after a length hold a label" {
     ("a:1[100][90]", "[100]"),
     ("a:1[]", ""),
     ("a:1[''][90]", ""),
-    ("a:1[&x][100]", ""),
-    ("a:1[ &x y]", ""),
     ("a:1['&x']", ""),
     ("[1]a[2]:[3]1", ""),
   )
 
-  expect read("({branch},b:2);", style) == "|a|b 0-1:1{label} 0-2:2"
+  expect read("({branch},b:2);", style, :keep, each(Annotations.all)) == "|a|b 0-1:1{label} 0-2:2"
+}
+
+test "an annotation that's dropped is no label, and nor are the brackets after it" {
+  branch = each("a:1[&x][100]", "a:1[ &x y]")
+  expect read("({branch},b:2);", each(Style.all), annotations: :drop) == "|a|b 0-1:1 0-2:2"
 }
 
 test "a branch can be given one label twice, but not two labels" {
