@@ -22,7 +22,8 @@
 - A tree with a negative length is refused.
 - A node with just two branches is kept like any other. Only a former root at the top of a Newick tree can be removed, as it's read, and only if the caller asks.
 - The intruders are the other leaves on the outsiders' side of the branch that has all the outsiders on one side with the fewest others. So one stray outsider deep among the rest makes many intruders. And if outsiders hang from a node with many branches, all of its other branches but the largest are blamed.
-- A root is worked out in plain floats, and may be off by rounding. So a middle that's exactly at a node can split off a sliver, of about 1e-11 of a path of a million branches. And a most even point within about 1e-8 of a node, relative to the depths, can tie with that node and lose.
+- A root is worked out in plain floats, and may be off by rounding. So a middle that's exactly at a node can split off a sliver, of about 1e-11 of a path of a million branches.
+- The most even root gets coarser as a tree grows. In a tree of n nodes, rounding can hide a difference between two scores of up to about n × 2e-15 of the greatest depth. So a better point can lose to a node at the end of its branch from up to about n × 3e-8 of that depth away. Those are worst cases, and the losses that we've seen are far smaller: 3e-7 of the depth at 15,000 nodes, and 2e-5 at 900,000.
 - A tree needs at least one branch, and its lengths may add up to at most half of the largest float.
 - A root that works out in floats to be within 1e-12 of an inner node, relative to the depths around it, is put on that node. So rounding doesn't split off a sliver, unless a path has many thousands of branches. For outsiders, that's only a node with two branches, and it's relative to the length that's halved.
 - Ties between roots, and between equally small sets of intruders, are settled by how the nodes and branches are numbered, so the same input always gives the same answer.

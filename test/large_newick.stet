@@ -52,6 +52,16 @@ fn try_underscores(text: Str, first_name: Str) {
   insist(written == text, "spaces are written as underscores")
 }
 
+// The most even point is (x's length - 3) / 2 along x's branch. NOTES.md lets it lose from up to
+// 3e-8 of the greatest depth for each node, which here is 0.108.
+fn try_most_even() {
+  pairs = ",(a:1,b:3):1".repeat(300_000)
+  near = reroot.read_newick("(x:3.00002{pairs});", :names)[0]
+  insist(reroot.at_even_depths(near).chosen.position == :at_node(0), "a point 1e-5 away loses")
+  far = reroot.read_newick("(x:3.216{pairs});", :names)[0]
+  insist(reroot.at_even_depths(far).chosen.position is :on_branch(0, _), "one at the limit wins")
+}
+
 fn try_refused(text: Str, column: Int) {
   _ = reroot.read_newick(text, :supports) catch e {
     insist(e.line == 1 and e.column == column, "the refusal is at column {column}: {e}")
@@ -65,6 +75,8 @@ fn main() {
   started = Clock.monotonic()
   try_ladder()
   Console.print("ladder: {Clock.monotonic() - started}")
+
+  try_most_even()
 
   million = 1_000_000
   try_unchanged("(" + "a:1[9],".repeat(million) + "b:2);")

@@ -1,4 +1,4 @@
-import reroot { Candidate }
+import reroot { Candidate, Position }
 import ./model { graph_of, standard_deviation }
 import ./rules { expect_sound_rooting }
 import ./samples { Recipe, Sample, quartet, random_recipe, tree_of, written }
@@ -73,4 +73,29 @@ test "the most even depths agree with a search along every branch" (recipe: Reci
 test "the most even depths are found at any scale" {
   unit = each(1.0, 0.1, 1e-300, 1e305)
   for seed in 0..100 { expect_even_depths(random_recipe(u32(seed)), unit) }
+}
+
+// The pairs' leaves have a mean depth that's 2 * `distance` less than x's, so the most even point
+// is `distance` along x's branch, which is branch 0.
+fn root_among(pair: Str, count: Int, mean: F64, distance: F64) -> Position {
+  text = "(x:{mean + 2.0 * distance}{pair.repeat(count)});"
+  reroot.at_even_depths(reroot.read_newick(text, :names)[0]).chosen.position
+}
+
+test "in a large tree, a most even point that's very near a node loses to it" {
+  expect root_among(",(a:1,b:3):1", 5_000, 3.0, 1e-6) == :at_node(0)
+}
+
+test "a most even point doesn't lose to a node from as far away as the limit in NOTES.md" {
+  (pair, mean, deepest) = each(
+    (",(a:1,b:3):1", 3.0, 4.0),
+    (",(a:0.1,b:2.7):1.9", 3.3, 4.6),
+    (",(a:0,b:1e-9):7e-10", 1.2e-9, 1.7e-9),
+    (",(a:0.7,b:0.7):0.1", 0.8, 0.8),
+  )
+
+  count = each(1, 2, 50, 5_000)
+  limit = 3e-8 * F64(2 + 3 * count) * deepest
+  expect root_among(pair, count, mean, limit) is :on_branch(0, distance)
+    and (distance - limit).abs() <= limit / 100.0
 }
