@@ -92,6 +92,31 @@ Newick puts a branch's support value where a node's name would go, so both calls
 | `:supports` | The label of the branch above that node | The label of a leaf's branch |
 | `:names` | That node's name | Every label |
 
+**The wrong style misplaces support values, and nothing tells you.** A name stays with its node, and rooting can put another branch above that node. So if the numbers after the parentheses are support values, read them with `:supports`:
+
+```stet
+import trees/reroot
+
+fn main() {
+  text = "((a:1,b:1)90:1,(c:1,d:1)80:1,e:1);"
+
+  for style in reroot.Style.all {
+    for tree in reroot.read_newick(text, style) {
+      rooted = reroot.beside_outsiders(tree, ["a"], name => name).tree
+      written = reroot.write_newick(rooted, style, name => name, label => label)
+      Console.print("{style.name}: {written}")
+    }
+  }
+}
+```
+
+That prints:
+
+    supports: ((((c:1,d:1)80:1,e:1)90:1,b:1):0.5,a:0.5);
+    names: ((((c:1,d:1)80:1,e:1):1,b:1)90:0.5,a:0.5);
+
+As a support value, 90 still divides `a` and `b` from the rest. As a name, it now seems to support all the leaves but `a`.
+
 `read_newick(text, style)` returns each tree in the text, in order, as a `Tree<Text, Text>`. Nodes are numbered in the order they begin, so `at(tree, :at_node(0))` hangs a tree from its top.
 
 - Names and labels are kept exactly, unless you ask for [underscores as spaces](#underscores-for-spaces), and an empty one means none. One that has white space or any of `()[]':;,` needs single quotes, with its own quotes doubled. That goes for a label in square brackets too.
