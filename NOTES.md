@@ -1,7 +1,7 @@
 # Notes
 
 ## Open questions about the spec
-- **When underscores stand for spaces, how is a name with an underscore of its own written?** We quote it, as in `'E_coli K12'`, with its spaces left as they are. The ticket that added the choice would leave it unquoted, but then `E_coli` would read back as `E coli`, which breaks rule 9. The alternatives are to refuse such a name, or to let it change and give rule 9 an exception.
+None.
 
 ## Rules that must always hold
 1. Rerooting never changes the distance between any two leaves.
@@ -36,6 +36,7 @@
 - A label is never changed, even if its branch now points the other way. A label with a direction can be flipped by comparing `parent` with the original's `from`.
 - In Newick, white space is whatever Unicode calls so, such as a no-break space. A line ends at a line feed, and a column counts characters. A byte order mark at the start is skipped.
 - A length may have a sign, and needs digits on only one side of its point. It's read as the nearest float. It's written with an exponent if it's below 1e-6 or at least 1e21, and -0 is written as 0.
+- When underscores stand for spaces, a name with an underscore of its own is quoted, with its spaces left as they are, as in `'E_coli K12'`. Otherwise it wouldn't read back the same.
 - When underscores stand for spaces, a refusal's line and column still point into the text as it was given, and a space in an unquoted name is still refused.
 - A label in square brackets is spelled like any other. So `a:3['two words']` is read and written with its quotes, and `a:3[two words]` is refused.
 - Quotes don't let a label in square brackets begin with `&`. So `a:3['&x']` holds a comment, and writing a label that would have to go there is refused. That comment begins with a quote, so it's no annotation, and is skipped.
