@@ -4,18 +4,9 @@
 # Run it from the package's top. It takes over a minute unless those proofs are cached.
 set -eu
 . test/helpers/readme.sh
+. test/helpers/projects.sh
 
-package=$PWD
-project=$(mktemp -d)
-trap 'rm -rf "$project"' EXIT
-cd "$project"
-stet new . tool empty > /dev/null
-
-run() {
-  "$@" > said.txt 2>&1 || { cat said.txt; exit 1; }
-}
-
-run stet add "$package" trees/reroot
+enter_new_project program tool empty
 
 cat > src/main.stet <<'END'
 import trees/reroot { Branch, Tree }

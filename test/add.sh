@@ -3,15 +3,11 @@
 # slow/importer.sh goes on to release programs.
 set -eu
 . test/helpers/readme.sh
+. test/helpers/projects.sh
 
-package=$PWD
-project=$(mktemp -d)
-trap 'rm -rf "$project"' EXIT
-cd "$project"
-stet new . tool empty > /dev/null
+enter_new_project program tool empty
 
 # The user is told of the two panics that README.md lists, and of no guard or loop.
-stet add "$package" trees/reroot > said.txt 2>&1 || { cat said.txt; exit 1; }
 grep -qF '`trees/reroot` has 2 calls of `panic`. ' said.txt || { cat said.txt; exit 1; }
 
 check_examples "$package/README.md" stet run src/main.stet

@@ -18,7 +18,8 @@ prints() {
   echo "$expected" | diff - said.txt
 }
 
-# Moves into a new project that has added the package. The arguments are those of `stet new`.
+# Moves into a new project that has added the package. The arguments are those of `stet new`, and
+# said.txt has what `stet add` said.
 enter_new_project() {
   cd "$scratch"
   run stet new "$@"
