@@ -101,12 +101,13 @@ pub fn point_on<Value: Owned, Label: Owned>(
   number: Int,
   distance: F64,
 ) -> Position {
-  require 0 <= number < tree.branches.size
+  proved require 0 <= number < tree.branches.size
 
   claim result is :on_branch(branch, at) and branch == number and identical(at, distance)
   claim is_root(tree, result)
 
-  if not (0.0 <= distance <= tree.branches[number].length) { missed_its_branch() }
+  length = (tree.branches.get(number) else ruled_out()).length
+  if not (0.0 <= distance <= length) { missed_its_branch() }
   :on_branch(number, distance)
 }
 

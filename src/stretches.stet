@@ -138,9 +138,10 @@ fn onward<Value: Owned, Label: Owned>(
   node: Int,
   arrived_by: Int,
 ) -> Int? {
-  require 0 <= node < tree.nodes.size
+  proved require 0 <= node < tree.nodes.size
 
-  [one, other] = tree.walk.touching[node] else return none
+  numbers = tree.walk.touching.get(node) else ruled_out()
+  [one, other] = numbers else return none
   if one == arrived_by { other } else { one }
 }
 
