@@ -200,7 +200,7 @@ To get the same names back, read a text with the choice that it was written with
 It's proved that rehanging a tree loses and misplaces nothing, and that a root beside outsiders sets them apart. It's only tested that a root is really the midpoint or the most even place, and that Newick is read and written correctly.
 
 The proofs have two limits:
-- They're checked for the types of data, and the `name_of` functions, that this repository uses. For your own types, your `stet prove` or release proves again only what the package needs to keep its indexes in range. That takes some tens of seconds the first time.
+- They're checked for the types of data, and the `name_of` functions, that this repository uses. For your own types, your release proves again only what the package needs to keep its indexes in range. That takes some tens of seconds the first time.
 - If the `name_of` that you give `beside_outsiders` has effects, such as logging, then Ranking and Outsiders below don't cover that call.
 
 ### Proved
