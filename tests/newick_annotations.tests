@@ -1,6 +1,7 @@
 // Annotations, which are comments that begin with &.
 import random
 import reroot { Annotations, ReadError, Style }
+import ./newick_helpers { hung, write }
 
 test "a support value in an annotation isn't lost without a word" {
   (text, column) = each(
@@ -25,9 +26,7 @@ fn refused_at(text: Str, style: Style) -> (Int, Int)? {
 }
 
 fn from_top(text: Str, style: Style, annotations: Annotations) -> List<Text> {
-  reroot.read_newick(text, style, annotations: annotations).map(tree => {
-    reroot.write_newick(reroot.at(tree, :at_node(0)), style, name => name, label => label)
-  })
+  reroot.read_newick(text, style, annotations: annotations).map(tree => write(hung(tree), style))
 }
 
 test "the refusal says that annotations can be dropped" {
@@ -80,8 +79,8 @@ fn random_parts(edit rng: random.Rng, depth: Int) -> List<Text> {
   parts + [")", words[rng.below(words.size)]]
 }
 
-// What a text is read as, or why it's refused.
-fn reading(text: Str, style: Style, annotations: Annotations = :refuse) -> Text {
+// Unlike `listing`, this leaves out where a text is refused, which an added comment would move.
+fn trees_or_reason(text: Str, style: Style, annotations: Annotations = :refuse) -> Text {
   trees = reroot.read_newick(text, style, annotations: annotations) catch e { return "{e.reason}" }
   "{trees.map(tree => (tree.nodes, tree.branches))}"
 }
@@ -98,7 +97,7 @@ test "an annotation is refused anywhere inside a tree, and skipped anywhere else
   var rng = random.new(seed)
   parts = random_parts(edit rng, 2) + [":", "1", ";", "\n"] + random_parts(edit rng, 1) + [";"]
   expect refused_at(parts.join(""), style) is none
-  plain = reading(parts.join(""), style)
+  plain = trees_or_reason(parts.join(""), style)
   annotations: List<Text> = ["[&]", "[&&NHX:B=9]", "[ &x]", "[\r\n\u{a0}&it's]", "[&[(;]"]
 
   for gap in 0..=parts.size {
@@ -108,11 +107,11 @@ test "an annotation is refused anywhere inside a tree, and skipped anywhere else
     if parts[..gap].count(part => part == "(") > parts[..gap].count(part => part == ")") {
       expect refused_at(text, style) == line_and_column_after(before)
     } else {
-      expect reading(text, style) == plain
+      expect trees_or_reason(text, style) == plain
     }
 
     // Dropped, it's like a comment that can't be taken for a label. Either makes a comment of a
     // label that follows it, which may then end too soon.
-    expect reading(text, style, :drop) == reading(before + "['&']" + after, style)
+    expect trees_or_reason(text, style, :drop) == trees_or_reason(before + "['&']" + after, style)
   }
 }

@@ -1,23 +1,11 @@
 // The ticket's cases, from text to text. The largest is in test/large_newick.stet.
-import reroot { FormerRoots, ReadError, Rooted, Style, Tree }
-
-fn read(text: Str, style: Style, former_roots: FormerRoots = :keep) -> Tree<Text, Text> {
-  [tree] = reroot.read_newick(text, style, former_roots) else panic("the text has one tree")
-  tree
-}
-
-fn beside(tree: Tree<Text, Text>, leaf: Str) -> Rooted<Text, Text> {
-  reroot.beside_outsiders(tree, [leaf], name => name).tree
-}
-
-fn write(rooted: Rooted<Text, Text>, style: Style) -> Text {
-  reroot.write_newick(rooted, style, name => name, label => label)
-}
+import reroot { FormerRoots, ReadError }
+import ./newick_helpers { beside, hung, read, write }
 
 const seven_leaves = "((a:1,b:1)90:1,(c:1,d:1)80:1,(e:1,(f:1,g:1)60:1)70:1);"
 
 test "support values stay on their branches" {
-  rooted = beside(read(seven_leaves, :supports), "f")
+  rooted = beside(read(seven_leaves, :supports), ["f"])
   expect write(rooted, :supports)
     == "(((((a:1,b:1)90:1,(c:1,d:1)80:1)70:1,e:1)60:1,g:1):0.5,f:0.5);"
   expect write(rooted, :names)
@@ -25,7 +13,7 @@ test "support values stay on their branches" {
 }
 
 test "names stay on their nodes" {
-  rooted = beside(read(seven_leaves, :names), "f")
+  rooted = beside(read(seven_leaves, :names), ["f"])
   expect write(rooted, :names) == "(((((a:1,b:1)90:1,(c:1,d:1)80:1):1,e:1)70:1,g:1)60:0.5,f:0.5);"
   expect write(rooted, :supports) fails :inner_name(_, "90")
 }
@@ -47,15 +35,15 @@ test "a former root is removed or kept" {
 
 test "a support value can end up on a leaf's branch" {
   tree = read("(a:1,(b:1,c:5)100:2);", :supports, :remove)
-  expect write(beside(tree, "c"), :supports) == "((a:3[100],b:1):2.5,c:2.5);"
-  expect write(beside(tree, "a"), :supports) == "(a:1.5[100],(b:1,c:5)100:1.5);"
+  expect write(beside(tree, ["c"]), :supports) == "((a:3[100],b:1):2.5,c:2.5);"
+  expect write(beside(tree, ["a"]), :supports) == "(a:1.5[100],(b:1,c:5)100:1.5);"
 }
 
 test "a tree is hung from its top" {
   text = "[&U] ('Homo sapiens':1e-2, 'it''s':0.50[&rate=2], (E_coli:2.0,'x':0.1)98.5/100:3)100:0.0;"
   expect read(text, :supports) fails ReadError { reason: :annotation, line: 1, column: 40 }
-  tree = reroot.read_newick(text, :supports, annotations: :drop)[0]
-  expect write(reroot.at(tree, :at_node(0)), :supports)
+  tree = read(text, :supports, annotations: :drop)
+  expect write(hung(tree), :supports)
     == "('Homo sapiens':0.01,'it''s':0.5,(E_coli:2,x:0.1)98.5/100:3);"
 }
 

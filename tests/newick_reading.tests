@@ -1,47 +1,25 @@
-import reroot { Annotations, FormerRoots, ReadError, Style, Tree }
-
-// Lists the nodes' names, and then each branch as from-to:length[label].
-fn listed(tree: Tree<Text, Text>) -> Text {
-  branches = tree.branches.map(branch => {
-    label = if branch.label.is_empty() { "" } else { "[{branch.label}]" }
-    "{branch.from}-{branch.to}:{branch.length}{label}"
-  })
-
-  "{tree.nodes.join("|")} {branches.join(" ")}"
-}
-
-fn read(
-  text: Str,
-  style: Style = :supports,
-  former_roots: FormerRoots = :keep,
-  annotations: Annotations = :refuse,
-) -> Text {
-  trees = reroot.read_newick(text, style, former_roots, :literal, annotations) catch e {
-    return "{e}"
-  }
-
-  trees.map(tree => listed(tree)).join("; ")
-}
+import reroot { Annotations, ReadError, Style }
+import ./newick_helpers { listed, listing }
 
 test "the style says what follows a closing parenthesis" {
   text = "((a:1,b:2)90:3,c:4)top;"
-  expect read(text, :supports) == "||a|b|c 0-1:3[90] 1-2:1 1-3:2 0-4:4"
-  expect read(text, :names) == "top|90|a|b|c 0-1:3 1-2:1 1-3:2 0-4:4"
+  expect listing(text, :supports) == "||a|b|c 0-1:3[90] 1-2:1 1-3:2 0-4:4"
+  expect listing(text, :names) == "top|90|a|b|c 0-1:3 1-2:1 1-3:2 0-4:4"
 }
 
 test "trees come in order" {
-  expect read("(a:1,b:2);\n(a:1,b:1,c:4);(:0,:0); [end]\n")
+  expect listing("(a:1,b:2);\n(a:1,b:1,c:4);(:0,:0); [end]\n")
     == "|a|b 0-1:1 0-2:2; |a|b|c 0-1:1 0-2:1 0-3:4; || 0-1:0 0-2:0"
 }
 
 test "a node with one child is kept" {
-  expect read("(((a:1)x:2)y:3,b:4);") == "|||a|b 0-1:3[y] 1-2:2[x] 2-3:1 0-4:4"
+  expect listing("(((a:1)x:2)y:3,b:4);") == "|||a|b 0-1:3[y] 1-2:2[x] 2-3:1 0-4:4"
 }
 
 test "names and labels are kept exactly" {
-  expect read(`(E_coli:1,'it''s':1,'':1,'''':1,' (a):[b];, ':1,é&"ß":1,007:1);`)
+  expect listing(`(E_coli:1,'it''s':1,'':1,'''':1,' (a):[b];, ':1,é&"ß":1,007:1);`)
     == `|E_coli|it's||'| (a):[b];, |é&"ß"|007 0-1:1 0-2:1 0-3:1 0-4:1 0-5:1 0-6:1 0-7:1`
-  expect read("((a:1)0.50:1,(b:1)'x\ny':1,(c:1)&z:1);")
+  expect listing("((a:1)0.50:1,(b:1)'x\ny':1,(c:1)&z:1);")
     == "||a||b||c 0-1:1[0.50] 1-2:1 0-3:1[x\ny] 3-4:1 0-5:1[&z] 5-6:1"
 }
 
@@ -49,8 +27,8 @@ test "white space and comments are skipped between any two parts" {
   gap = each(" ", "\t\r\n", "\u{b}\u{a0}\u{2028}", "[&x]", " [&a,b:(';] [c] ", "[&[]")
   parts = ["", "(", "(", "a", ":", "1", ")", "90", ":", "2", ",", "'b'", ":", "3", ")", ";", ""]
   expected = "||a|b 0-1:2[90] 1-2:1 0-3:3"
-  expect read(parts.join(gap), annotations: :drop) == expected
-  if not gap.has('&') { expect read(parts.join(gap)) == expected }
+  expect listing(parts.join(gap), annotations: :drop) == expected
+  if not gap.has('&') { expect listing(parts.join(gap)) == expected }
 }
 
 test "only the square brackets that come next after a length hold a label" {
@@ -67,37 +45,38 @@ test "only the square brackets that come next after a length hold a label" {
     ("[1]a[2]:[3]1", ""),
   )
 
-  expect read("({branch},b:2);", style, :keep, each(Annotations.all)) == "|a|b 0-1:1{label} 0-2:2"
+  expect listing("({branch},b:2);", style, :keep, each(Annotations.all))
+    == "|a|b 0-1:1{label} 0-2:2"
 }
 
 test "an annotation that's dropped is no label, and nor are the brackets after it" {
   branch = each("a:1[&x][100]", "a:1[ &x y]")
-  expect read("({branch},b:2);", each(Style.all), annotations: :drop) == "|a|b 0-1:1 0-2:2"
+  expect listing("({branch},b:2);", each(Style.all), annotations: :drop) == "|a|b 0-1:1 0-2:2"
 }
 
 test "a branch can be given one label twice, but not two labels" {
-  expect read("((a:1)90:2{each("[90]", "['90']", "[]")},b:3);") == "||a|b 0-1:2[90] 1-2:1 0-3:3"
+  expect listing("((a:1)90:2{each("[90]", "['90']", "[]")},b:3);") == "||a|b 0-1:2[90] 1-2:1 0-3:3"
   text = "((a:1,b:1)90:1[80],c:1,d:1);"
-  expect read(text) == "line 1, column 15: one branch has two labels, 90 and 80"
-  expect read(text, :names) == "|90|a|b|c|d 0-1:1[80] 1-2:1 1-3:1 0-4:1 0-5:1"
+  expect listing(text) == "line 1, column 15: one branch has two labels, 90 and 80"
+  expect listing(text, :names) == "|90|a|b|c|d 0-1:1[80] 1-2:1 1-3:1 0-4:1 0-5:1"
 }
 
 test "the top's length and labels are skipped, and its name is kept" {
   text = "(a:1,b:2)x{each("", ":0.0", ":-1", ":1e999", ":1[y]", ":1['];']", "[y]")};"
-  expect read(text, :supports) == "|a|b 0-1:1 0-2:2"
-  expect read(text, :names) == "x|a|b 0-1:1 0-2:2"
+  expect listing(text, :supports) == "|a|b 0-1:1 0-2:2"
+  expect listing(text, :names) == "x|a|b 0-1:1 0-2:2"
 }
 
 test "a length is a decimal, with an optional exponent" {
-  expect read("(:1e-2,:0.50,:2.,:.5,:+3,:1E+2,:007,:-0,:1e-999);")
+  expect listing("(:1e-2,:0.50,:2.,:.5,:+3,:1E+2,:007,:-0,:1e-999);")
     == "||||||||| 0-1:0.01 0-2:0.5 0-3:2 0-4:0.5 0-5:3 0-6:100 0-7:7 0-8:0 0-9:0"
-  expect read("(a:1,b:{each("", "nan", "inf", "0x1", "1_0", "1e", ".", "1.2.3", "'1'", "1x")});")
+  expect listing("(a:1,b:{each("", "nan", "inf", "0x1", "1_0", "1e", ".", "1.2.3", "'1'", "1x")});")
     == "line 1, column 8: expected a length in decimal"
-  expect read("(a:1,b:{each("-4", "-1e-300", "1e999", "-1e999")});")
+  expect listing("(a:1,b:{each("-4", "-1e-300", "1e999", "-1e999")});")
     == "line 1, column 8: this length is negative or too large for a float"
 }
 
-test read {
+test listing {
   ""                  => "line 1, column 1: the text has no tree"
   " [(a:1,b:1);]\n"   => "line 2, column 1: the text has no tree"
   "a;"                => "line 1, column 1: the top of a tree needs at least two children"
@@ -143,23 +122,24 @@ test "a column counts characters, and a line ends at a line feed, even in quotes
 test "a former root stays unless it's asked to go" {
   expect reroot.read_newick("(a:1,b:2)top;", :names).map(tree => listed(tree))
     == ["top|a|b 0-1:1 0-2:2"]
-  expect read("(a:1,b:2)top;", :names, :remove) == "a|b 0-1:3"
+  expect listing("(a:1,b:2)top;", :names, :remove) == "a|b 0-1:3"
 }
 
 test "a removed root's branches become one, with the label that either has" {
   (one, other) = each(("[95]", ""), ("", "[95]"), ("[95]", "[95]"))
-  expect read("((a:1,b:2[7])x:3{one},(c:4,d:5)y:6{other})top:9[8];", :names, :remove)
+  expect listing("((a:1,b:2[7])x:3{one},(c:4,d:5)y:6{other})top:9[8];", :names, :remove)
     == "x|a|b|y|c|d 0-1:1 0-2:2[7] 0-3:9[95] 3-4:4 3-5:5"
 }
 
 test "no other node is removed" {
-  expect read("(a:1,b:2,c:3);", :supports, :remove) == "|a|b|c 0-1:1 0-2:2 0-3:3"
-  expect read("((a:1):2,(b:3):4);", :supports, :remove) == "|a||b 0-1:1 0-2:6 2-3:3"
+  expect listing("(a:1,b:2,c:3);", :supports, :remove) == "|a|b|c 0-1:1 0-2:2 0-3:3"
+  expect listing("((a:1):2,(b:3):4);", :supports, :remove) == "|a||b 0-1:1 0-2:6 2-3:3"
 }
 
 test "a joined branch can't have two labels" {
   text = "(a:1,b:1);\n ((a:1,b:2)95:1,(c:1,d:8)80:2);"
-  expect read(text, :supports, :remove) == "line 2, column 2: one branch has two labels, 95 and 80"
+  expect listing(text, :supports, :remove)
+    == "line 2, column 2: one branch has two labels, 95 and 80"
   expect reroot.read_newick(text, :supports) succeeds
   expect reroot.read_newick(text, :names, :remove) succeeds
 }
@@ -179,6 +159,6 @@ test "joining hides no bad length" {
 }
 
 test "a byte order mark is skipped only at the start" {
-  expect read("\u{feff}(\u{feff}a:1,b:2);") == "|\u{feff}a|b 0-1:1 0-2:2"
-  expect read("\u{feff}(a,b);") == "line 1, column 3: a branch needs a length"
+  expect listing("\u{feff}(\u{feff}a:1,b:2);") == "|\u{feff}a|b 0-1:1 0-2:2"
+  expect listing("\u{feff}(a,b);") == "line 1, column 3: a branch needs a length"
 }

@@ -1,6 +1,7 @@
 // The rules that must hold for Newick, on generated trees and texts.
 import random
 import reroot { Branch, FormerRoots, Position, ReadError, Rooted, Style, Tree, Underscores }
+import ./newick_helpers { awkward, beside, damaged, hung, read, write }
 import ./samples { Recipe }
 
 // Makes trees as text. The leaves are n0, n1 and so on, and the labels are L1, L2 and so on. A
@@ -62,7 +63,7 @@ fn every_rooting(tree: Tree<Text, Text>) -> List<Rooted<Text, Text>> {
   var rootings: List<Rooted<Text, Text>> = [
     reroot.at_midpoint(tree).tree,
     reroot.at_even_depths(tree).tree,
-    reroot.beside_outsiders(tree, ["n0"], name => name).tree,
+    beside(tree, ["n0"]),
   ]
 
   for node in 0..tree.nodes.size {
@@ -92,7 +93,7 @@ test "from text to text, every label separates the same leaves, wherever the roo
   expected = divisions(given)
   for rooted in every_rooting(trees[0]) {
     for written_style in Style.all {
-      written = reroot.write_newick(rooted, written_style, name => name, label => label)
+      written = write(rooted, written_style)
       expect divisions(written) == expected and leaves_in(written) == leaves_in(given)
     }
   }
@@ -125,14 +126,13 @@ fn expect_round_trip_with(rooted: Rooted<Text, Text>, style: Style, underscores:
   })
 
   is_unwritable = has_comment or (style == :supports and has_inner_name)
-  text = reroot.write_newick(rooted, style, name => name, label => label, underscores) catch _ {
+  text = write(rooted, style, underscores) catch _ {
     expect is_unwritable
     return
   }
 
-  trees = reroot.read_newick(text, style, underscores: underscores)
-  expect not is_unwritable and trees.size == 1
-  expect outline(reroot.at(trees[0], :at_node(0))) == outline(rooted)
+  expect not is_unwritable
+  expect outline(hung(read(text, style, underscores: underscores))) == outline(rooted)
 }
 
 test "what's written reads back the same" (recipe: Recipe, words: List<Text>, style: Style) {
@@ -158,10 +158,6 @@ test "what's written reads back the same" (recipe: Recipe, words: List<Text>, st
   expect_round_trip(reroot.at_midpoint(tree).tree, style)
 }
 
-const awkward: List<Text> = [
-  "", "a", "é", "&", "_", " ", "\n", "'", "(", ")", "[", "]", ":", ";", ",",
-]
-
 test "every short awkward word reads back the same, in every place" {
   style = each(Style.all)
   start = each(awkward)
@@ -179,7 +175,7 @@ test "every short awkward word reads back the same, in every place" {
           ],
         )
 
-        expect_round_trip(reroot.at(tree, :at_node(0)), style)
+        expect_round_trip(hung(tree), style)
       }
     }
   }
@@ -191,13 +187,10 @@ fn is_in_text(text: Str, error: ReadError) -> Bool {
 
 test "a damaged text is refused at a place in it, or read as trees that read back" (seed: u32) {
   var rng = random.new(seed)
+  given = "[&U]((a:1,'b''':2e1[7])9:3,(é:.5)x:0)t:1;\n(:1,:2);"
   for _ in 0..50 {
-    var parts = "[&U]((a:1,'b''':2e1[7])9:3,(é:.5)x:0)t:1;\n(:1,:2);".chars.map(char => "{char}")
-    for _ in 0..=rng.below(3) {
-      parts[rng.below(parts.size)] = awkward[rng.below(awkward.size)]
-    }
-
-    text = parts.join("")
+    count = 1 + rng.below(3)
+    text = damaged(edit rng, given, count)
     style = Style.all[rng.below(2)]
     trees = reroot.read_newick(text, style, FormerRoots.all[rng.below(2)]) catch e {
       expect is_in_text(text, e)
@@ -217,16 +210,14 @@ test "every short awkward name is spelled by the rules for underscores" {
       name = start + middle + end
       quoted = "'{name.replace("'", "''")}'"
       has_mark = name.chars.any(char => "\n()[]':;,".chars.has(char))
-      tree = reroot.read_newick("({quoted}:1,b:2);", style, underscores: :as_spaces)[0]
+      tree = read("({quoted}:1,b:2);", style, underscores: :as_spaces)
       expect tree.nodes[1] == name
 
       spelled = if has_mark or name.has('_') { quoted } else { name.replace(" ", "_") }
-      rooted = reroot.at(tree, :at_node(0))
-      expect reroot.write_newick(rooted, style, value => value, label => label, :as_spaces)
-        == "({spelled}:1,b:2);"
+      expect write(hung(tree), style, :as_spaces) == "({spelled}:1,b:2);"
 
       if has_mark or name.has(' ') { continue }
-      expect reroot.read_newick("({name}:1,b:2);", style, underscores: :as_spaces)[0].nodes[1]
+      expect read("({name}:1,b:2);", style, underscores: :as_spaces).nodes[1]
         == name.replace("_", " ")
     }
   }
@@ -234,7 +225,12 @@ test "every short awkward name is spelled by the rules for underscores" {
 
 // What a text is read as, or why it's refused, with no difference between a name's underscores and
 // its spaces.
-fn reading(text: Str, style: Style, former_roots: FormerRoots, underscores: Underscores) -> Text {
+fn reading_without_spaces(
+  text: Str,
+  style: Style,
+  former_roots: FormerRoots,
+  underscores: Underscores,
+) -> Text {
   trees = reroot.read_newick(text, style, former_roots, underscores) catch e { return "{e}" }
   "{trees.map(tree => (tree.nodes.map(name => name.replace(" ", "_")), tree.branches))}"
 }
@@ -247,31 +243,18 @@ test "the choice about underscores changes no label, length, shape or refusal" (
   var rng = random.new(seed)
   given = "((a_b:1[x_y],'c_ d':2['x y'])9_5:3,(_é:.5)'9 5':0)_t:1;\n((_:1)p_q:1,r__:2[p_q]);"
   for _ in 0..50 {
-    var parts = given.chars.map(char => "{char}")
-    for _ in 0..rng.below(3) {
-      parts[rng.below(parts.size)] = awkward[rng.below(awkward.size)]
-    }
-
-    text = parts.join("")
-    expect reading(text, style, former_roots, :as_spaces)
-      == reading(text, style, former_roots, :literal)
+    count = rng.below(3)
+    text = damaged(edit rng, given, count)
+    expect reading_without_spaces(text, style, former_roots, :as_spaces)
+      == reading_without_spaces(text, style, former_roots, :literal)
 
     // Both texts are read literally, so that a slip in reading can't undo one in writing.
     trees = reroot.read_newick(text, style, former_roots) catch _ { continue }
     for tree in trees {
       rooted = reroot.at_midpoint(tree).tree
       written = Underscores.all.map(underscores => {
-        again = reroot.write_newick(
-          rooted,
-          style,
-          name => name,
-          label => label,
-          underscores,
-        ) catch e {
-          return "{e}"
-        }
-
-        reading(again, style, :keep, :literal)
+        again = write(rooted, style, underscores) catch e { return "{e}" }
+        reading_without_spaces(again, style, :keep, :literal)
       })
 
       expect written[0] == written[1]

@@ -1,23 +1,14 @@
 // Worked examples of underscores that stand for spaces.
-import reroot { ReadError, Rooted, Style, Tree }
-
-fn read(text: Str, style: Style) -> Tree<Text, Text> {
-  reroot.read_newick(text, style, underscores: :as_spaces)[0]
-}
-
-fn write(rooted: Rooted<Text, Text>, style: Style) -> Text {
-  reroot.write_newick(rooted, style, name => name, label => label, underscores: :as_spaces)
-}
-
-fn hung(tree: Tree<Text, Text>) -> Rooted<Text, Text> { reroot.at(tree, :at_node(0)) }
+import reroot { ReadError, Style, Tree }
+import ./newick_helpers { beside, hung, read, write }
 
 fn labels(tree: Tree<Text, Text>) -> List<Text> { tree.branches.map(branch => branch.label) }
 
 const apes = "((Homo_sapiens:1,Pan_troglodytes:1)90:1,Gorilla_gorilla:2,Pongo_abelii:4);"
 
 test "a tree is rooted by a name with a space, and written with underscores or with quotes" {
-  rooted = reroot.beside_outsiders(read(apes, :supports), ["Pongo abelii"], name => name).tree
-  expect write(rooted, :supports)
+  rooted = beside(read(apes, :supports, underscores: :as_spaces), ["Pongo abelii"])
+  expect write(rooted, :supports, :as_spaces)
     == "(((Homo_sapiens:1,Pan_troglodytes:1)90:1,Gorilla_gorilla:2):2,Pongo_abelii:2);"
   expect reroot.write_newick(rooted, :supports, name => name, label => label)
     == "((('Homo sapiens':1,'Pan troglodytes':1)90:1,'Gorilla gorilla':2):2,'Pongo abelii':2);"
@@ -25,58 +16,56 @@ test "a tree is rooted by a name with a space, and written with underscores or w
 
 test "an outsider is named with underscores, unless they're asked to be spaces" {
   literal = reroot.read_newick(apes, :supports)[0]
-  expect reroot.beside_outsiders(literal, ["Pongo_abelii"], name => name) succeeds
-  expect reroot.beside_outsiders(literal, ["Pongo abelii"], name => name) fails :unknown_names([
-    "Pongo abelii",
-  ])
+  expect beside(literal, ["Pongo_abelii"]) succeeds
+  expect beside(literal, ["Pongo abelii"]) fails :unknown_names(["Pongo abelii"])
 
-  spaced = read(apes, :supports)
-  expect reroot.beside_outsiders(spaced, ["Pongo abelii"], name => name) succeeds
-  expect reroot.beside_outsiders(spaced, ["Pongo_abelii"], name => name) fails :unknown_names([
-    "Pongo_abelii",
-  ])
+  spaced = read(apes, :supports, underscores: :as_spaces)
+  expect beside(spaced, ["Pongo abelii"]) succeeds
+  expect beside(spaced, ["Pongo_abelii"]) fails :unknown_names(["Pongo_abelii"])
 }
 
 test "each underscore is one space, even at an end or beside another" {
   style = each(Style.all)
   text = "(_a__b_:1,c:2);"
-  tree = read(text, style)
+  tree = read(text, style, underscores: :as_spaces)
   expect tree.nodes == ["", " a  b ", "c"]
-  expect write(hung(tree), style) == text
+  expect write(hung(tree), style, :as_spaces) == text
 }
 
 test "a quoted name keeps its underscores" {
-  expect read("('a_b':1, [x_y] '_ ''_':2, [x_y] é_ß:3);", each(Style.all)).nodes
-    == ["", "a_b", "_ '_", "é ß"]
+  text = "('a_b':1, [x_y] '_ ''_':2, [x_y] é_ß:3);"
+  expect read(text, each(Style.all), underscores: :as_spaces).nodes == ["", "a_b", "_ '_", "é ß"]
 }
 
 test "an inner node's name gets spaces, and so does the top's" {
   text = "((a:1)x_1:1,(b:1)'x_2':1)the_top;"
-  tree = read(text, :names)
+  tree = read(text, :names, underscores: :as_spaces)
   expect tree.nodes == ["the top", "x 1", "a", "x_2", "b"]
-  expect write(hung(tree), :names) == text
-  expect write(hung(tree), :supports) fails :inner_name(1, "x 1")
+  expect write(hung(tree), :names, :as_spaces) == text
+  expect write(hung(tree), :supports, :as_spaces) fails :inner_name(1, "x 1")
 }
 
 test "a label in square brackets is spelled as it always is" {
   text = "((a:1,b:1)great_apes:1[x_y],c:1['low support'],d:1);"
-  tree = read(text, :names)
+  tree = read(text, :names, underscores: :as_spaces)
   expect tree.nodes[1] == "great apes"
   expect labels(tree) == ["x_y", "", "", "low support", ""]
-  expect write(hung(tree), :names) == text
+  expect write(hung(tree), :names, :as_spaces) == text
 }
 
 test "a support value is spelled as it always is" {
   text = "((a:1,b:1)90_95:1,c:1,d:1);"
-  tree = read(text, :supports)
+  tree = read(text, :supports, underscores: :as_spaces)
   expect labels(tree) == ["90_95", "", "", "", ""]
-  expect write(hung(tree), :supports) == text
+  expect write(hung(tree), :supports, :as_spaces) == text
 
   spaced = "((a:1['x y'],b:1[x_y])'90 95':1,c:1);"
-  expect write(hung(read(spaced, :supports)), :supports) == spaced
+  expect write(hung(read(spaced, :supports, underscores: :as_spaces)), :supports, :as_spaces)
+    == spaced
 
-  expect labels(read("((a:1)x_y:1[x_y],b:1);", :supports)) == ["x_y", "", ""]
-  expect read("((a:1)x_y:1['x y'],b:1);", :supports) fails ReadError {
+  expect labels(read("((a:1)x_y:1[x_y],b:1);", :supports, underscores: :as_spaces))
+    == ["x_y", "", ""]
+  expect read("((a:1)x_y:1['x y'],b:1);", :supports, underscores: :as_spaces) fails ReadError {
     reason: :two_labels("x_y", "x y"),
     ..,
   }
@@ -84,23 +73,24 @@ test "a support value is spelled as it always is" {
 
 test "a name loses its quotes if it only had them for spaces" {
   style = each(Style.all)
-  tree = reroot.read_newick("('Homo sapiens':1,'Mus musculus (lab)':2,'it''s a rat':3);", style)[0]
-  expect write(hung(tree), style) == "(Homo_sapiens:1,'Mus musculus (lab)':2,'it''s a rat':3);"
+  tree = read("('Homo sapiens':1,'Mus musculus (lab)':2,'it''s a rat':3);", style)
+  expect write(hung(tree), style, :as_spaces)
+    == "(Homo_sapiens:1,'Mus musculus (lab)':2,'it''s a rat':3);"
 }
 
 test "other white space and each of Newick's marks keep a name in quotes, with its spaces" {
   style = each(Style.all)
   mark = each("(", ")", "[", "]", "''", ":", ";", ",", "\t", "\n", "\r", "\u{a0}", "\u{2003}")
   text = "('a b{mark}':1,'{mark}':2);"
-  expect write(hung(read(text, style)), style) == text
+  expect write(hung(read(text, style, underscores: :as_spaces)), style, :as_spaces) == text
 }
 
 test "a name with an underscore of its own is quoted, so that it reads back the same" {
   style = each(Style.all)
-  tree = reroot.read_newick("(E_coli:1,'E_coli K12':2,_:3,'E coli':4);", style)[0]
-  text = write(hung(tree), style)
+  tree = read("(E_coli:1,'E_coli K12':2,_:3,'E coli':4);", style)
+  text = write(hung(tree), style, :as_spaces)
   expect text == "('E_coli':1,'E_coli K12':2,'_':3,E_coli:4);"
-  expect read(text, style).nodes == tree.nodes
+  expect read(text, style, underscores: :as_spaces).nodes == tree.nodes
 }
 
 test "a refusal points into the text as it was given" {
@@ -112,7 +102,7 @@ test "a refusal points into the text as it was given" {
     ("(_'a':1,c:1);", 1, 3),
   )
 
-  _ = read(text, each(Style.all)) catch e {
+  _ = read(text, each(Style.all), underscores: :as_spaces) catch e {
     expect (e.line, e.column) == (line, column)
     return
   }

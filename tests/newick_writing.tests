@@ -1,12 +1,10 @@
 import reroot { Branch, Rooted, Style, Tree }
+import ./newick_helpers { hung, read, write }
 import ./samples { quartet, tree_of }
 
-fn write(rooted: Rooted<Text, Text>, style: Style) -> Text {
-  reroot.write_newick(rooted, style, name => name, label => label) catch e { "{e}" }
-}
-
-fn hung(text: Str, style: Style) -> Rooted<Text, Text> {
-  reroot.at(reroot.read_newick(text, style)[0], :at_node(0))
+fn refusal(rooted: Rooted<Text, Text>, style: Style) -> Text {
+  _ = write(rooted, style) catch e { return "{e}" }
+  "none"
 }
 
 // A root with a leaf, and a node that has a leaf of its own.
@@ -25,7 +23,7 @@ fn fork(
     ],
   )
 
-  reroot.at(tree, :at_node(0))
+  hung(tree)
 }
 
 test "the style says where an inner branch's label goes, and a leaf's goes in brackets" {
@@ -74,17 +72,17 @@ test "a length has the fewest digits that read back the same" {
 }
 
 test "an inner node's name is refused in the supports style, and so is the root's" {
-  expect write(hung("(a:1,(b:1)x:1);", :names), :supports)
+  expect refusal(hung(read("(a:1,(b:1)x:1);", :names)), :supports)
     == "inner node 2 is named x, which would be read as a support value"
-  expect write(hung("(a:1,b:1)top;", :names), :supports)
+  expect refusal(hung(read("(a:1,b:1)top;", :names)), :supports)
     == "inner node 0 is named top, which would be read as a support value"
 }
 
 test "a label that begins with & is refused only where it would go in brackets" {
   expect write(fork("&a", inner_label: "&x"), :supports) == "(&a:1,(b:3)&x:2);"
-  expect write(fork(inner_label: "&x"), :names)
+  expect refusal(fork(inner_label: "&x"), :names)
     == "branch 1 is labeled &x, which would be read as a comment"
-  expect write(fork(leaf_label: "& x"), each(Style.all))
+  expect refusal(fork(leaf_label: "& x"), each(Style.all))
     == "branch 0 is labeled & x, which would be read as a comment"
 }
 
@@ -110,9 +108,9 @@ test "edits that leave a tree are written" {
 test "a length that was edited to one that couldn't be read is refused" {
   var rooted = fork()
   rooted.branches[2].length = each(-1.0, F64.nan(), F64.infinity())
-  expect write(rooted, :names) == "the length of branch 2 is negative or isn't finite"
+  expect refusal(rooted, :names) == "the length of branch 2 is negative or isn't finite"
   rooted.branches[2].length = 1e308
-  expect write(rooted, :names)
+  expect refusal(rooted, :names)
     == "with branch 2, the lengths add up to more than half of the largest float"
 }
 
@@ -150,6 +148,6 @@ test "links that were edited to make no tree are refused" {
     }
   }
 
-  expect write(rooted, :names)
+  expect refusal(rooted, :names)
     == "at node {blamed}, this isn't a tree whose root has two children or more"
 }
