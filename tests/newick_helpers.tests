@@ -31,6 +31,12 @@ pub fn beside(tree: Tree<Text, Text>, names: [Str]) -> Rooted<Text, Text> {
   reroot.beside_outsiders(tree, names, name => name).tree
 }
 
+// Takes each tree in a text to its midpoint and back to text, in the supports style.
+pub fn at_midpoints(text: Str, former_roots: FormerRoots) -> List<Text> {
+  trees = reroot.read_newick(text, :supports, former_roots)
+  trees.map(tree => write(reroot.at_midpoint(tree).tree, :supports))
+}
+
 // Lists the trees that a text is read as, or returns the message that it's refused with.
 pub fn listing(
   text: Str,

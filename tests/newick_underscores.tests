@@ -1,6 +1,7 @@
-// Worked examples of underscores that stand for spaces.
-import reroot { ReadError, Style, Tree }
-import ./newick_helpers { beside, hung, read, write }
+// Underscores that stand for spaces.
+import random
+import reroot { FormerRoots, ReadError, Style, Tree, Underscores }
+import ./newick_helpers { awkward, beside, damaged, hung, read, write }
 
 fn labels(tree: Tree<Text, Text>) -> List<Text> { tree.branches.map(branch => branch.label) }
 
@@ -108,4 +109,65 @@ test "a refusal points into the text as it was given" {
   }
 
   panic("a bad text was accepted")
+}
+
+// The rules are those under "Underscores for spaces" in README.md.
+test "every short awkward name is spelled by the rules for underscores" {
+  style = each(Style.all)
+  start = each(awkward)
+  for middle in awkward {
+    for end in awkward {
+      name = start + middle + end
+      quoted = "'{name.replace("'", "''")}'"
+      has_mark = name.chars.any(char => "\n()[]':;,".chars.has(char))
+      tree = read("({quoted}:1,b:2);", style, underscores: :as_spaces)
+      expect tree.nodes[1] == name
+
+      spelled = if has_mark or name.has('_') { quoted } else { name.replace(" ", "_") }
+      expect write(hung(tree), style, :as_spaces) == "({spelled}:1,b:2);"
+
+      if has_mark or name.has(' ') { continue }
+      expect read("({name}:1,b:2);", style, underscores: :as_spaces).nodes[1]
+        == name.replace("_", " ")
+    }
+  }
+}
+
+// What a text is read as, or why it's refused, with no difference between a name's underscores and
+// its spaces.
+fn reading_without_spaces(
+  text: Str,
+  style: Style,
+  former_roots: FormerRoots,
+  underscores: Underscores,
+) -> Text {
+  trees = reroot.read_newick(text, style, former_roots, underscores) catch e { return "{e}" }
+  "{trees.map(tree => (tree.nodes.map(name => name.replace(" ", "_")), tree.branches))}"
+}
+
+test "the choice about underscores changes no label, length, shape or refusal" (
+  seed: u32,
+  style: Style,
+  former_roots: FormerRoots,
+) {
+  var rng = random.new(seed)
+  given = "((a_b:1[x_y],'c_ d':2['x y'])9_5:3,(_é:.5)'9 5':0)_t:1;\n((_:1)p_q:1,r__:2[p_q]);"
+  for _ in 0..50 {
+    count = rng.below(3)
+    text = damaged(edit rng, given, count)
+    expect reading_without_spaces(text, style, former_roots, :as_spaces)
+      == reading_without_spaces(text, style, former_roots, :literal)
+
+    // Both texts are read literally, so that a slip in reading can't undo one in writing.
+    trees = reroot.read_newick(text, style, former_roots) catch _ { continue }
+    for tree in trees {
+      rooted = reroot.at_midpoint(tree).tree
+      written = Underscores.all.map(underscores => {
+        again = write(rooted, style, underscores) catch e { return "{e}" }
+        reading_without_spaces(again, style, :keep, :literal)
+      })
+
+      expect written[0] == written[1]
+    }
+  }
 }

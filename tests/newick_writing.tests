@@ -1,4 +1,5 @@
-import reroot { Branch, Rooted, Style, Tree }
+// How a tree is written, and what writing refuses.
+import reroot { Branch, ReadError, Rooted, Style, Tree }
 import ./newick_helpers { hung, read, write }
 import ./samples { quartet, tree_of }
 
@@ -69,6 +70,14 @@ test "a length has the fewest digits that read back the same" {
   )
 
   expect write(fork(length: length), :supports) == "(a:{spelled},(b:3):2);"
+}
+
+test "a tree that's hung from its top is written in the plainest spelling" {
+  text = "[&U] ('Homo sapiens':1e-2, 'it''s':0.50[&rate=2], (E_coli:2.0,'x':0.1)98.5/100:3)100:0.0;"
+  expect read(text, :supports) fails ReadError { reason: :annotation, line: 1, column: 40 }
+  tree = read(text, :supports, annotations: :drop)
+  expect write(hung(tree), :supports)
+    == "('Homo sapiens':0.01,'it''s':0.5,(E_coli:2,x:0.1)98.5/100:3);"
 }
 
 test "an inner node's name is refused in the supports style, and so is the root's" {
