@@ -1,7 +1,7 @@
 // Annotations, which are comments that begin with &.
 import random
 import reroot { Annotations, ReadError, Style }
-import ./newick_helpers { hung, write }
+import ./newick_helpers { hung, read, write }
 
 test "a support value in an annotation isn't lost without a word" {
   (text, column) = each(
@@ -48,6 +48,26 @@ test "the first annotation inside any tree refuses the whole text" {
   style = each(Style.all)
   expect refused_at(text, style) == (2, 8)
   expect from_top(text, style, :drop) == ["(a:1,b:1);", "(a:1,b:1);"]
+}
+
+test "an annotation after a label is refused, and dropping it keeps the label" {
+  text = "(a:1[100][&x],b:1);"
+  expect refused_at(text, :supports) == (1, 10)
+  expect from_top(text, :supports, :drop) == ["(a:1[100],b:1);"]
+}
+
+test "annotations are dropped along with the other choices" {
+  text = "[&R] ((Homo_sapiens:1[&r=1],Pan_paniscus:2)95:1[&r=2],"
+    + "(Mus_musculus:1,Gallus_gallus:8)95:2)[&top];"
+
+  tree = read(text, :supports, :remove, :as_spaces, :drop)
+  expect write(reroot.at_midpoint(tree).tree, :supports, :as_spaces)
+    == "(((Homo_sapiens:1,Pan_paniscus:2)95:3,Mus_musculus:1):1.5,Gallus_gallus:6.5);"
+  expect read(text, :supports, :remove, :as_spaces) fails ReadError {
+    reason: :annotation,
+    line: 1,
+    column: 22,
+  }
 }
 
 test "a text with an annotation and another fault is refused for the one that's met first" {

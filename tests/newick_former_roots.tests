@@ -1,6 +1,6 @@
 // A top with two children, which is kept or removed as it's read.
 import reroot { ReadError }
-import ./newick_helpers { at_midpoints, listed, listing }
+import ./newick_helpers { at_midpoints, beside, listed, listing, read, write }
 
 test "a former root stays unless it's asked to go" {
   expect reroot.read_newick("(a:1,b:2)top;", :names).map(tree => listed(tree))
@@ -49,4 +49,17 @@ test "a former root is removed or kept" {
   unlike = "((a:1,b:2)95:1,(c:1,d:8)80:2);"
   expect at_midpoints(unlike, :remove) fails ReadError { reason: :two_labels("95", "80"), .. }
   expect at_midpoints(unlike, :keep) == ["((((a:1,b:2)95:1)80:2,c:1):1.5,d:6.5);"]
+}
+
+test "the most even root can be on the joined branch" {
+  tree = read("((a:1,b:1)90:1,(c:3,d:3)90:5);", :supports, :remove)
+  expect write(reroot.at_even_depths(tree).tree, :supports) == "((a:1,b:1)90:4,(c:3,d:3)90:2);"
+}
+
+test "a root that's written between two labels can be read back, but not removed" {
+  text = write(beside(read("((a:2[7])95:2,b:1,c:1);", :supports), ["a"]), :supports)
+  expect text == "((b:1,c:1)95:2,a:2[7]);"
+  expect listing(text, :supports, :keep) == "||b|c|a 0-1:2[95] 1-2:1 1-3:1 0-4:2[7]"
+  expect listing(text, :supports, :remove)
+    == "line 1, column 1: one branch has two labels, 95 and 7"
 }

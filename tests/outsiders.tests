@@ -1,5 +1,6 @@
-import reroot { Candidate, Intrusion, Position, Rooting }
+import reroot { Candidate, Intrusion, Position, Rooting, Tree }
 import ./model { Graph, graph_of, graph_of_rooted }
+import ./newick_helpers { read }
 import ./rules { expect_sound_rooting }
 import ./samples { Recipe, Sample, quartet, random_recipe, tree_of, written }
 
@@ -78,8 +79,20 @@ test "outsiders that meet the rest at a node, with no branch between, are refuse
   expect refusal(star, ["a", "b"]) == "no branch divides the outsiders from the rest, because of d"
 }
 
-fn refusal(tree: Sample, names: [Str]) -> Text {
-  _ = beside(tree, names) catch e { return "{e}" }
+test "an intruder is reported by its name as it was read" {
+  text = "((Homo_sapiens:1,Pan_paniscus:1):1,Mus_musculus:1,(Gallus_gallus:1,Danio_rerio:1):1);"
+  tree = read(text, :supports, underscores: :as_spaces)
+  expect refusal(tree, ["Homo sapiens", "Mus musculus"])
+    == "no branch divides the outsiders from the rest, because of Pan paniscus"
+}
+
+test "leaves that share a name can have intruders between them, and a tie reports just one" {
+  tree = read("(a:1,b:2,(a:1,c:1)80:4);", :supports)
+  expect refusal(tree, ["a"]) == "no branch divides the outsiders from the rest, because of c"
+}
+
+fn refusal<Label: Owned + Copy>(tree: Tree<Text, Label>, names: [Str]) -> Text {
+  _ = reroot.beside_outsiders(tree, names, name => name) catch e { return "{e}" }
   "none"
 }
 
