@@ -39,7 +39,7 @@ pub spec fn is_under<Value: Owned, Label: Owned>(
   if not (0 <= node < tree.nodes.size) { return false }
   above = tree.walk.above[node] else return false
 
-  // A `proved require` leads here, so this can't call `other_end` (see AGENTS.md).
+  // A `proved require` leads here, so this can't call `other_end` (see ruled_out.stet).
   branch = tree.branches[above]
   above == cut or is_under(tree, if node == branch.from { branch.to } else { branch.from }, cut)
 }

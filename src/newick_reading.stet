@@ -7,7 +7,7 @@ import ./newick_tokens {
   Annotations, Style, Underscores, eat_mark, read_bracketed_label, read_name, read_number,
   read_word, refusal, skip_blanks,
 }
-import ./tree { Tree }
+import ./tree { Tree, is_usable_length }
 import ./walk { Branch, has_no_crossing, is_tree }
 
 // What becomes of a top with two children.
@@ -127,7 +127,7 @@ fn read_branch(edit scanner: Scanner, support: Str, annotations: Annotations) ->
 
   start = skip_blanks(edit scanner, annotations)
   length = read_number(edit scanner) else fail refusal(scanner, start, :bad_length)
-  if not (length >= 0.0 and length.is_finite()) { fail refusal(scanner, start, :bad_length) }
+  if not is_usable_length(length) { fail refusal(scanner, start, :bad_length) }
 
   end = scanner.offset()
   bracketed = read_bracketed_label(edit scanner)

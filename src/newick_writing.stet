@@ -2,7 +2,7 @@
 import ../reroot { WriteError }
 import ./newick_tokens { Style, Underscores, write_name, write_word }
 import ./rooted { Rooted }
-import ./tree { max_total_length }
+import ./tree { is_usable_length, max_total_length }
 
 // A node that's being written, the branch that led to it, and how many of its children are begun.
 type Visit { node: Int, above: Int?, begun: Size }
@@ -35,7 +35,7 @@ pub fn write_tree<Value: Owned, Label: Owned>(
 
       // Reading adds the lengths up in this order, which can round past the limit where the order
       // that Tree.new was given didn't.
-      if not (branch.length >= 0.0 and branch.length.is_finite()) { fail :bad_length(number) }
+      if not is_usable_length(branch.length) { fail :bad_length(number) }
       total_length += branch.length
       if total_length > max_total_length { fail :too_long(number) }
 

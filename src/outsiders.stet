@@ -203,6 +203,7 @@ fn tally_sides<Value: Owned, Label: Owned>(
   tree: Tree<Value, Label>,
   is_outsider: [Bool],
 ) -> List<Sides<Tally>> {
+  // The second line implies the first, but only the first can guard an index (see ruled_out.stet).
   require is_outsider.size == tree.nodes.size
   proved require has_both_kinds(tree, is_outsider)
 
@@ -298,6 +299,7 @@ fn intruders_behind<Value: Owned, Label: Owned>(
   cut: Int,
   is_outsider: [Bool],
 ) -> List<Int> {
+  // The second line implies the first, but only the first can guard an index (see ruled_out.stet).
   require is_outsider.size == tree.nodes.size
   proved require has_both_kinds(tree, is_outsider)
 

@@ -141,7 +141,7 @@ pub fn rehang<Value: Owned + Copy, Label: Owned + Copy>(
   hang_from(root, values, branches, originals)
 }
 
-// A `proved require` can't call `is_finite` or `max_value` (see AGENTS.md).
+// A `proved require` can't call `is_finite` or `max_value` (see ruled_out.stet).
 const largest_float = F64.max_value()
 
 // Puts the node `middle` on a branch. Both parts get the label, since both divide the leaves as the

@@ -122,12 +122,11 @@ fn halved_on<Value: Owned, Label: Owned>(
   number: Int,
   remaining: F64,
 ) -> Stretch {
-  require 0 <= number < tree.branches.size
   proved require touches(tree.branches, number, node)
 
   claim result.branch == number and is_root_on(tree, result.middle, number)
 
-  branch = tree.branches[number]
+  branch = tree.branches.get(number) else ruled_out()
   distance = if node == branch.from { remaining } else { branch.length - remaining }
   Stretch { branch: number, middle: point_on(tree, number, distance) }
 }

@@ -10,6 +10,8 @@ pub const rounding_slack = 1e-12
 // With this much room, no path's length can overflow, however its sum is rounded.
 pub const max_total_length = F64.max_value() / 2.0
 
+pub fn is_usable_length(length: F64) -> Bool { length >= 0.0 and length.is_finite() }
+
 // Nodes and branches are numbered by their places in these lists. A leaf is a node with one branch.
 pub type Tree<Value: Owned, Label: Owned> {
   pub readonly nodes: List<Value>,
@@ -17,13 +19,9 @@ pub type Tree<Value: Owned, Label: Owned> {
   // A walk from node 0, which is only an order to visit the nodes in, and says nothing of a root.
   internal readonly walk: Walk,
 }
-  // These follow from the claims below. But in code that's generic in a trait, only a `where` can
-  // show that an index is safe.
-  where walk.above.size == nodes.size and walk.touching.size == nodes.size,
-    walk.order.all(node => 0 <= node < nodes.size),
-    walk.above.all(above => above is not some(number) or 0 <= number < branches.size),
-    walk.touching.all(numbers => numbers.all(number => 0 <= number < branches.size)),
-    branches.all(branch => 0 <= branch.from < nodes.size and 0 <= branch.to < nodes.size)
+  // This follows from the claims below, but generic code needs a `where` (see ruled_out.stet).
+  where walk.is_within(nodes.size, branches.size),
+    branches.all(branch => branch.is_within(nodes.size))
   claim @branches.size > 0 and is_tree(@nodes.size, @branches)
   claim is_walk(0, @nodes.size, @branches, @walk)
   claim every branch in @branches { branch.length >= 0.0 and branch.length.is_finite() }
@@ -45,14 +43,8 @@ pub fn Tree.new(take nodes: List<Value>, take branches: List<Branch<Label>>) -> 
     // The total is the one that the claims speak of, rounding and all.
     invariant identical(total_length, length_of(branches, number))
 
-    if not (0 <= branch.from < nodes.size and 0 <= branch.to < nodes.size) {
-      fail TreeError.unknown_end(number)
-    }
-
-    if not (branch.length >= 0.0 and branch.length.is_finite()) {
-      fail TreeError.bad_length(number)
-    }
-
+    if not branch.is_within(nodes.size) { fail TreeError.unknown_end(number) }
+    if not is_usable_length(branch.length) { fail TreeError.bad_length(number) }
     total_length += branch.length
   }
 
@@ -65,15 +57,7 @@ pub fn Tree.new(take nodes: List<Value>, take branches: List<Branch<Label>>) -> 
     }
   }
 
-  // The `where` is tested once, and saves guards in every rooting.
-  if not (walk.above.size == nodes.size
-      and walk.touching.size == nodes.size
-      and walk.order.all(node => 0 <= node < nodes.size)
-      and walk.above.all(above => above is not some(number) or 0 <= number < branches.size)
-      and walk.touching.all(numbers => numbers.all(number => 0 <= number < branches.size))) {
-    ruled_out()
-  }
-
+  if not walk.is_within(nodes.size, branches.size) { ruled_out() }
   Tree { nodes, branches, walk }
 }
 

@@ -11,7 +11,7 @@ pub fn Branch.other_end(self, node: Int) -> Int {
   if node == @from { @to } else { @from }
 }
 
-fn Branch.is_within(self, node_count: Int) -> Bool {
+internal fn Branch.is_within(self, node_count: Int) -> Bool {
   0 <= @from < node_count and 0 <= @to < node_count
 }
 
@@ -31,6 +31,15 @@ pub data Walk {
   places: ProofOnly<List<Int>>,
 }
 
+// Each node and branch that the walk names is one that exists.
+internal fn Walk.is_within(self, node_count: Int, branch_count: Int) -> Bool {
+  @above.size == node_count
+    and @touching.size == node_count
+    and @order.all(node => 0 <= node < node_count)
+    and @above.all(above => above is not some(number) or 0 <= number < branch_count)
+    and @touching.all(numbers => numbers.all(number => 0 <= number < branch_count))
+}
+
 // The stack is a list, since a tree may be as deep as it is large.
 pub fn walk_from<Label: Owned>(top: Int, node_count: Size, branches: [Branch<Label>]) -> Walk {
   proved require 0 <= top < node_count and has_ends(node_count, branches)
@@ -42,15 +51,16 @@ pub fn walk_from<Label: Owned>(top: Int, node_count: Size, branches: [Branch<Lab
   claim never panics
   claim terminates
 
+  if not (0 <= top < node_count) { ruled_out() }
   touching = branches_by_node(node_count, branches)
-  if touching.size != node_count { ruled_out() }
   var above = List<Int?>.filled(node_count, none), levels = List.filled(node_count, 0)
   var order = List<Int>(), waiting: List<Int> = [top]
   spec var places = List.filled(node_count, -1)
 
   // No node is visited twice, so nothing is left waiting after this many turns.
   for turn in 0..node_count {
-    invariant above.size == node_count and leads_up(top, branches, above, levels)
+    invariant above.size == node_count and levels.all(level => level <= turn)
+    invariant leads_up(top, branches, above, levels)
     invariant is_under_way(top, branches, above, order, places, waiting)
 
     // This is why a connected tree is reached all over.
@@ -58,12 +68,13 @@ pub fn walk_from<Label: Owned>(top: Int, node_count: Size, branches: [Branch<Lab
     invariant places.count(place => place < 0) == node_count - turn
 
     node = waiting.pop() else break
-    if not (0 <= node < node_count) { ruled_out() }
     spec places[node] = order.size
     order.push(node)
+    next_level = levels[node] + 1
     for index, number in reverse touching[node] {
       invariant is_under_way(top, branches, above, order, places, waiting)
-      invariant levels[node] < order.size and every level in levels { level <= order.size }
+      invariant above.size == node_count and levels.all(level => level <= turn + 1)
+      invariant next_level == levels[node] + 1
       invariant every branch in branches {
         branch.from == node or branch.to == node or is_followed(branch, top, above, places)
       }
@@ -72,11 +83,11 @@ pub fn walk_from<Label: Owned>(top: Int, node_count: Size, branches: [Branch<Lab
         is_reached(branches[other].other_end(node), top, above)
       }
 
-      next = (branches.get(number) else ruled_out()).other_end(node)
-      if not (0 <= next < node_count) { ruled_out() }
+      branch = branches.get(number) else ruled_out()
+      next = branch.other_end(node)
       if next == top or above[next] is not none { continue }
       above[next] = number
-      levels[next] = levels[node].checked_add(1) else ruled_out()
+      levels[next] = next_level
       waiting.push(next)
     }
   }
@@ -88,7 +99,6 @@ pub fn walk_from<Label: Owned>(top: Int, node_count: Size, branches: [Branch<Lab
 
   proof reaching_all_makes_a_tree(top, branches, above, levels)
   for number, branch in branches {
-    if not branch.is_within(node_count) { ruled_out() }
     if above[branch.from] != number and above[branch.to] != number {
       proof unused_is_on_loop(top, branches, above, levels, number)
       fail ShapeError.closes_loop(number)
@@ -101,7 +111,10 @@ pub fn walk_from<Label: Owned>(top: Int, node_count: Size, branches: [Branch<Lab
 fn branches_by_node<Label: Owned>(node_count: Size, branches: [Branch<Label>]) -> List<List<Int>> {
   proved require has_ends(node_count, branches)
 
-  claim result.size == node_count and lists_ends(branches, result)
+  // This one stands alone, to keep `walk_from`'s indexes in range (see ruled_out.stet).
+  claim result.size == node_count and branches.all(branch => branch.is_within(node_count))
+
+  claim lists_ends(branches, result)
   claim every node, numbers in result { numbers.size == degree(branches, node) }
   claim if every branch in branches { branch.from != branch.to } {
     every numbers in result { is_rising(numbers) }
