@@ -3,6 +3,7 @@
 # languages. Run it from the package's top.
 set -eu
 . test/helpers/projects.sh
+. "$package/test/helpers/hosts.sh"
 
 enter_new_project counter package empty
 
@@ -35,7 +36,7 @@ export fn as_supports() -> Text fails WriteError {
 }
 END
 
-for language in python c js wasm; do run stet release --lib $language -o dist/$language; done
+release_for_hosts
 
 messages="ReadError: line 1, column 4: this length is negative or too large for a float
 TreeError: the length of branch 0 is negative or isn't finite
@@ -43,52 +44,40 @@ BadPosition: node 2 is a leaf or doesn't exist, so it can't be the root
 OutsiderError: no branch divides the outsiders from the rest, because of b
 WriteError: inner node 1 is named x, which would be read as a support value"
 
-cat > host.py <<'END'
-import stet_counter as counter
-
+python_prints "$messages
+1 1 4" <<'END'
 def refusal(name, function, *arguments):
     try:
         function(*arguments)
-    except getattr(counter, name) as error:
+    except getattr(library, name) as error:
         print(f"{name}: {error}")
         return error
 
-error = refusal("ReadError", counter.count_trees, "(a:-1,b:1);")
-refusal("TreeError", counter.count_nodes, -1.0)
-refusal("BadPosition", counter.root_at, 2)
-refusal("OutsiderError", counter.root_beside, "a", "c")
-refusal("WriteError", counter.as_supports)
-print(counter.count_trees("(a:1,b:1);"), error.line, error.column)
+error = refusal("ReadError", library.count_trees, "(a:-1,b:1);")
+refusal("TreeError", library.count_nodes, -1.0)
+refusal("BadPosition", library.root_at, 2)
+refusal("OutsiderError", library.root_beside, "a", "c")
+refusal("WriteError", library.as_supports)
+print(library.count_trees("(a:1,b:1);"), error.line, error.column)
 END
-python3 -m zipfile -e dist/python/*.whl .
-prints "$messages
-1 1 4" python3 host.py
 
-cat > host.mjs <<'END'
-const counter = await import(`./dist/${process.argv[2]}/index.js`);
-
+node_prints "$messages
+1 1 4" <<'END'
 function refusal(name, ...call) {
-  const { error } = counter.attempt(...call);
-  if (error instanceof counter[name]) console.log(`${name}: ${error.message}`);
+  const { error } = library.attempt(...call);
+  if (error instanceof library[name]) console.log(`${name}: ${error.message}`);
   return error;
 }
 
-const { value } = refusal("ReadError", counter.countTrees, "(a:-1,b:1);");
-refusal("TreeError", counter.countNodes, -1);
-refusal("BadPosition", counter.rootAt, 2);
-refusal("OutsiderError", counter.rootBeside, "a", "c");
-refusal("WriteError", counter.asSupports);
-console.log(counter.countTrees("(a:1,b:1);"), value.line, value.column);
+const { value } = refusal("ReadError", library.countTrees, "(a:-1,b:1);");
+refusal("TreeError", library.countNodes, -1);
+refusal("BadPosition", library.rootAt, 2);
+refusal("OutsiderError", library.rootBeside, "a", "c");
+refusal("WriteError", library.asSupports);
+console.log(library.countTrees("(a:1,b:1);"), value.line, value.column);
 END
-for language in js wasm; do
-  prints "$messages
-1 1 4" node host.mjs $language
-done
 
-cat > host.c <<'END'
-#include <stdio.h>
-#include "counter.h"
-
+c_prints "1 1 4" <<'END'
 int main(void) {
   counter_IntOrReadError good = counter_count_trees((counter_Str){"(a:1,b:1);", 10});
   counter_IntOrReadError bad = counter_count_trees((counter_Str){"(a:-1,b:1);", 11});
@@ -96,5 +85,3 @@ int main(void) {
   printf("%d %d %d\n", (int)good.ok, (int)bad.failed.line, (int)bad.failed.column);
 }
 END
-cc -iquote dist/c host.c dist/c/counter_rt.c dist/c/libcounter.a -pthread -lm -o host
-prints "1 1 4" ./host

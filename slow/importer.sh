@@ -5,66 +5,55 @@
 set -eu
 . test/helpers/readme.sh
 . test/helpers/projects.sh
+. "$package/test/helpers/calls.sh"
 
 enter_new_project program tool empty
 
-cat > src/main.stet <<'END'
-import trees/reroot { Branch, Tree }
-
-data Taxon { name: Text, weight: F64, tags: Map<Text, Int> }
-
-fn taxon(name: Str) -> Taxon { Taxon { name, weight: 1.0, tags: Map() } }
-
+# Prints a main that makes every call on a sample, and then passes closures of its own.
+main_with_closures() {
+  cat <<'END'
 fn main() {
-  tree = Tree<Taxon, List<F64>>.new([taxon("A"), taxon("X"), taxon("B")], [
-    Branch { from: 0, to: 1, length: 1.0, label: [0.5] },
-    Branch { from: 2, to: 1, length: 3.0, label: [] },
-  ])
-
-  middle = reroot.at_midpoint(tree)
-  even = reroot.at_even_depths(tree)
-  Console.print("{middle.tree.depths()} {even.chosen.score} {reroot.at(tree, :at_node(1)).root}")
+  Console.print(answer())
 
   // The claims about names don't cover a closure with effects, but it has to be allowed.
+  tree = sample()
   beside = reroot.beside_outsiders(tree, ["a"], node => {
-    Log.line("naming {node.name}")
-    node.name.lower_ascii()
+    Log.line("naming {name_of(node)}")
+    name_of(node).lower_ascii()
   })
-
-  Console.print("{beside.tree.depths()}")
 
   // So does one with a guard of its own, which the package's `must` line doesn't cover.
   aliases = Env.args().map(arg => "{arg}") + ["first", "other"]
-  aliased = reroot.beside_outsiders(tree, ["first"], node => aliases[Int(node.name != "A")])
-  Console.print("{aliased.tree == beside.tree} {tree.is_leaf(1)}")
+  aliased = reroot.beside_outsiders(tree, ["first"], node => aliases[Int(name_of(node) != "A")])
+  Console.print("{beside.tree.depths()} {aliased.tree == beside.tree} {tree.is_leaf(0)}")
 
-  text = reroot.write_newick(middle.tree, :names, node => node.name, label => {
+  middle = reroot.at_midpoint(tree).tree
+  text = reroot.write_newick(middle, :names, name_of, label => {
     Log.line("naming a label")
-    if label.is_empty() { "" } else { "{label[0]}" }
+    label_of(label)
   })
 
-  Console.print("{text} {reroot.read_newick(text, :names, :remove)[0].nodes}")
+  Console.print("{middle.depths()} {text} {reroot.read_newick(text, :names, :remove)[0].nodes}")
 }
 END
+}
 
-# A release only checks the code that it reaches, so the program has to call every function.
-for name in $(sed -n 's/^pub fn \([a-z_]*\).*/\1/p' "$package/reroot.stet"); do
-  grep -qF "reroot.$name(" src/main.stet || { echo "nothing here calls $name"; exit 1; }
-done
-
-run stet prove
-if grep -q warning said.txt; then cat said.txt; exit 1; fi
-
-# A release asks more of the package's proofs than `stet prove` does.
-run stet release
-run out/main
-cat > expected.txt <<'END'
-[2, 1, 2, 0] 0 1
-[2, 1, 2, 0]
-true false
-(B:2,(A:1[0.5])X:1); ["B", "X", "A"]
+cat > answers.txt <<END
+$every_answer
+[1, 2, 2, 0] true false
+[1, 2, 2, 0] ((A:1[9])X:1,B:2); ["X", "A", "B"]
 END
-grep -v '^naming ' said.txt | diff expected.txt -
+
+for sample in $samples; do
+  { module_answering $sample "$every_call"; main_with_closures; } > src/main.stet
+  run stet prove
+  if grep -q warning said.txt; then cat said.txt; exit 1; fi
+
+  # A release asks more of the package's proofs than `stet prove` does.
+  run stet release
+  run out/main
+  grep -v '^naming ' said.txt | diff answers.txt -
+done
 
 # Users copy the README's examples, so each has to be released too, and print what the README says.
 release_and_run() {

@@ -6,8 +6,4 @@ set -eu
 . "$package/test/helpers/calls.sh"
 
 enter_library_of_every_call
-
-cd "$scratch"
-run stet new program tool empty
-cd program
-run stet add ../every_call my/every_call
+add_to_new_program

@@ -11,6 +11,10 @@ calls=$(cat <<'END'
 END
 )
 
+# A Stet expression that makes all of those calls, and the lines that it comes to.
+every_call="[$(echo "$calls" | sed 's/|.*//' | paste -s -d , -)].join(\"\\n\")"
+every_answer=$(echo "$calls" | sed 's/.*|//')
+
 # The package's generic code is checked anew for each type, and not alike for those that it uses
 # itself. So each call is made on two kinds of tree, by a function that prints the sample.
 samples="read_sample built_sample"
@@ -59,8 +63,7 @@ module_answering() {
 # also passes calls on, for the types of its own importers.
 enter_library_of_every_call() {
   enter_new_project every_call package empty
-  strings=$(echo "$calls" | sed 's/|.*//' | paste -s -d , -)
-  for sample in $samples; do module_answering $sample "[$strings].join(\"\\n\")" > $sample.stet; done
+  for sample in $samples; do module_answering $sample "$every_call" > $sample.stet; done
 
   cat > every_call.stet <<'END'
 pub module

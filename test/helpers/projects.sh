@@ -26,3 +26,12 @@ enter_new_project() {
   cd "$1"
   run stet add "$package" trees/reroot
 }
+
+# Adds the current project, which is a library, to a new program, and moves into that.
+add_to_new_program() {
+  library=${PWD##*/}
+  cd "$scratch"
+  run stet new program tool empty
+  cd program
+  run stet add "../$library" "my/$library"
+}
