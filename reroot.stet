@@ -9,8 +9,8 @@ must terminate
 
 import ./src/even_depths
 import ./src/midpoint
+import ./src/newick_choices { ReadingChoices }
 import ./src/newick_reading
-import ./src/newick_tokens
 import ./src/newick_writing
 import ./src/outsider_rules {
   hangs_apart, has_both_kinds, have_true_scores, is_fair_refusal, is_known, named_leaves,
@@ -25,9 +25,6 @@ import ./src/walk
 pub type Branch<Label: Owned> = walk.Branch<Label>
 pub type Tree<Value: Owned, Label: Owned> = unrooted.Tree<Value, Label>
 
-// A place for a root: a node that isn't a leaf, or a branch and a distance from its `from` end.
-pub type Position = at_node(Int) | on_branch(Int, F64)
-
 pub type Rooted<Value: Owned, Label: Owned> = rooted.Rooted<Value, Label>
 pub type RootedNode<Value: Owned> = rooted.RootedNode<Value>
 pub type RootedBranch<Label: Owned> = rooted.RootedBranch<Label>
@@ -35,10 +32,16 @@ pub type RootedBranch<Label: Owned> = rooted.RootedBranch<Label>
 pub type Candidate = ranking.Candidate
 pub type Rooting<Value: Owned, Label: Owned> = ranking.Rooting<Value, Label>
 
-pub type Style = newick_tokens.Style
-pub type Underscores = newick_tokens.Underscores
-pub type Annotations = newick_tokens.Annotations
-pub type FormerRoots = newick_reading.FormerRoots
+pub type Style = newick_choices.Style
+pub type FormerRoots = newick_choices.FormerRoots
+pub type Underscores = newick_choices.Underscores
+pub type Annotations = newick_choices.Annotations
+
+// A place for a root: a node that isn't a leaf, or a branch and a distance from its `from` end.
+//
+// This is declared here, and isn't an alias like those above, because BadPosition and Intrusion
+// hold one. An importer can only export an error whose parts are all declared in a pub module.
+pub type Position = at_node(Int) | on_branch(Int, F64)
 
 // How many runners-up are returned, unless you ask for another number.
 pub const default_alternatives = 3
@@ -139,7 +142,7 @@ pub fn read_newick(
   claim never panics
   claim terminates
 
-  newick_reading.read_trees(text, style, former_roots, underscores, annotations)
+  newick_reading.read_trees(text, ReadingChoices { style, former_roots, underscores, annotations })
 }
 
 // Returns the tree as Newick text that reads back the same in this style, and with this choice of

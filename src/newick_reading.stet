@@ -1,20 +1,12 @@
 // Reads Newick trees. Each label is put on its branch as it's read, so rooting can't misplace it.
 part proofs/newick_reading
 
-import scan { Scanner }
+import scan
 import ../reroot { ReadError, ReadProblem }
-import ./newick_tokens {
-  Annotations, Style, Underscores, eat_mark, read_bracketed_label, read_name, read_number,
-  read_word, refusal, skip_blanks,
-}
+import ./newick_choices { FormerRoots, ReadingChoices }
+import ./newick_tokens { Reader }
 import ./tree { Tree, is_usable_length }
 import ./walk { Branch, has_no_crossing, is_tree }
-
-// What becomes of a top with two children.
-pub type FormerRoots = keep | remove
-
-// Annotations outside a tree's outermost parentheses, such as a leading [&U], are always dropped.
-const outside: Annotations = :drop
 
 // A tree as far as it's been read. Nodes are numbered in the order they begin, so the top is 0, and
 // branch n leads down to node n + 1. That's the way back up too, so reading needs no stack.
@@ -26,81 +18,62 @@ spec fn leads_down(branches: [Branch<Text>]) -> Bool {
   every number, branch in branches { 0 <= branch.from <= number and branch.to == number + 1 }
 }
 
-pub fn read_trees(
-  text: Str,
-  style: Style,
-  former_roots: FormerRoots,
-  underscores: Underscores,
-  annotations: Annotations,
-) -> List<Tree<Text, Text>> fails ReadError {
+pub fn read_trees(text: Str, choices: ReadingChoices) -> List<Tree<Text, Text>> fails ReadError {
   // Some editors begin a file with a byte order mark, which would be taken for a name.
-  var scanner = scan.new(text.trim_prefix("\u{feff}")), trees = List<Tree<Text, Text>>()
+  var reader = Reader { scanner: scan.new(text.trim_prefix("\u{feff}")), choices }
+  var trees = List<Tree<Text, Text>>()
   loop {
-    decreases scanner.remaining()
+    decreases reader.remaining()
 
-    start = skip_blanks(edit scanner, outside)
-    if scanner.is_at_end() {
-      if trees.is_empty() { fail refusal(scanner, start, :no_tree) }
+    start = reader.skip_blanks()
+    if reader.scanner.is_at_end() {
+      if trees.is_empty() { fail reader.refusal(start, :no_tree) }
       return trees
     }
 
-    draft = read_draft(edit scanner, style, underscores, annotations)
-    tree = draft.finished(former_roots) catch reason { fail refusal(scanner, start, reason) }
+    draft = read_draft(edit reader)
+    tree = draft.finished(choices.former_roots) catch reason { fail reader.refusal(start, reason) }
     trees.push(tree)
   }
 }
 
 // Reads one tree, and its semicolon.
-fn read_draft(
-  edit scanner: Scanner,
-  style: Style,
-  underscores: Underscores,
-  annotations: Annotations,
-) -> Draft fails ReadError {
-  claim if succeeds { scanner.remaining() < old scanner.remaining() }
+fn read_draft(edit reader: Reader) -> Draft fails ReadError {
+  claim if succeeds { reader.remaining() < old reader.remaining() }
 
   // A node is closed once its children have been read.
   var draft = Draft { names: [""], branches: [] }, node = 0, is_closed = false
   loop {
-    decreases scanner.remaining()
+    decreases reader.remaining()
 
-    here = if node == 0 { outside } else { annotations }
-    if not is_closed and eat_mark(edit scanner, "(", here) {
+    reader.is_in_tree = node != 0
+    if not is_closed and reader.eat_mark("(") {
       node = draft.add_child(node)
       continue
     }
 
-    _ = skip_blanks(edit scanner, here)
-    is_label = is_closed and style == :supports
-    word = if is_label { read_word(edit scanner) } else { read_name(edit scanner, underscores) }
+    _ = reader.skip_blanks()
+    is_label = is_closed and reader.choices.style == :supports
+    word = if is_label { reader.read_word() } else { reader.read_name() }
     if not is_label { draft.names[node] = word }
     if node == 0 { break }
 
-    (length, label) = read_branch(edit scanner, if is_label { word } else { "" }, annotations)
+    (length, label) = read_branch(edit reader, if is_label { word } else { "" })
     parent = draft.branches[node - 1].from
     draft.branches[node - 1] = Branch { from: parent, to: node, length, label }
 
-    is_closed = eat_mark(edit scanner, ")", annotations)
-    if is_closed {
-      node = parent
-    } else if scanner.eat(",") {
-      node = draft.add_child(parent)
-    } else {
-      fail refusal(scanner, scanner.offset(), :expected("a comma or a closing parenthesis"))
-    }
+    is_closed = reader.read_separator() == :closing_parenthesis
+    node = if is_closed { parent } else { draft.add_child(parent) }
   }
 
   // The top has no branch for these to belong to.
-  if eat_mark(edit scanner, ":", outside) {
-    _ = skip_blanks(edit scanner, outside)
-    _ = read_number(edit scanner)
-    _ = read_bracketed_label(edit scanner)
+  if reader.eat_mark(":") {
+    _ = reader.skip_blanks()
+    _ = reader.read_number()
+    _ = reader.read_bracketed_label()
   }
 
-  if not eat_mark(edit scanner, ";", outside) {
-    fail refusal(scanner, scanner.offset(), :expected("a semicolon"))
-  }
-
+  if not reader.eat_mark(";") { fail reader.refusal_here(:expected("a semicolon")) }
   draft
 }
 
@@ -115,24 +88,23 @@ fn Draft.add_child(edit self, parent: Int) -> Int {
 }
 
 // Returns a branch's length and label. `support` is the label that came before them, if any.
-fn read_branch(edit scanner: Scanner, support: Str, annotations: Annotations) -> (F64, Text)
-    fails ReadError {
-  claim scanner.remaining() <= old scanner.remaining()
+fn read_branch(edit reader: Reader, support: Str) -> (F64, Text) fails ReadError {
+  claim reader.remaining() <= old reader.remaining()
 
-  if not eat_mark(edit scanner, ":", annotations) {
-    is_over = scanner.peek() is some(',' | ')')
+  if not reader.eat_mark(":") {
+    is_over = reader.scanner.peek() is some(',' | ')')
     reason: ReadProblem = if is_over { :missing_length } else { :expected("a colon and a length") }
-    fail refusal(scanner, scanner.offset(), reason)
+    fail reader.refusal_here(reason)
   }
 
-  start = skip_blanks(edit scanner, annotations)
-  length = read_number(edit scanner) else fail refusal(scanner, start, :bad_length)
-  if not is_usable_length(length) { fail refusal(scanner, start, :bad_length) }
+  start = reader.skip_blanks()
+  length = reader.read_number() else fail reader.refusal(start, :bad_length)
+  if not is_usable_length(length) { fail reader.refusal(start, :bad_length) }
 
-  end = scanner.offset()
-  bracketed = read_bracketed_label(edit scanner)
+  end = reader.scanner.offset()
+  bracketed = reader.read_bracketed_label()
   label =
-    one_label(support, bracketed) else fail refusal(scanner, end, :two_labels(support, bracketed))
+    one_label(support, bracketed) else fail reader.refusal(end, :two_labels(support, bracketed))
 
   (length, label)
 }

@@ -1,6 +1,7 @@
 // Writes a rehung tree as Newick, unless it wouldn't read back the same.
 import ../reroot { WriteError }
-import ./newick_tokens { Style, Underscores, write_name, write_word }
+import ./newick_choices { Style, Underscores }
+import ./newick_tokens { write_name, write_word }
 import ./rooted { Rooted }
 import ./tree { is_usable_length, max_total_length }
 
