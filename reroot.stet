@@ -92,7 +92,9 @@ pub fn beside_outsiders<Value: Owned + Copy, Label: Owned + Copy>(
   claim if fails error { is_fair_refusal(tree, names, name_of, error) }
 
   rooting = ranking.choose(tree, outsiders.candidates(tree, names, name_of), alternatives)
-  proof outsiders.hang_apart(tree, rooting.chosen.position, rooting.tree, is_outsider)
+  proof outsiders.rehanging_separates_outsiders(
+    tree, rooting.chosen.position, rooting.tree, is_outsider,
+  )
   rooting
 }
 

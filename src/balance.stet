@@ -4,7 +4,7 @@ import ./cuts { sides_add_up }
 import ./ranking { Candidate }
 import ./rooted { point_on }
 import ./rules { are_roots, covers_every_branch }
-import ./sides { Sides, Summary, can_join, counted, summarize }
+import ./sides { Group, Sides, Summary, can_join, counted, summarize }
 import ./tree { Tree, rounding_slack }
 
 // A summary whose score is lowest where the two sides' depths are equal, and grows from there.
@@ -20,7 +20,9 @@ pub fn balanced_candidates<Value: Owned, Label: Owned, S: Summary + Balanced + P
   empty: S,
   leaf: S,
 ) -> List<Candidate> {
-  proved require every kind: Bool { empty.count_of(kind) == 0 and 0 <= leaf.count_of(kind) <= 1 }
+  proved require every group: Group {
+    empty.count_of(group) == 0 and 0 <= leaf.count_of(group) <= 1
+  }
 
   claim are_roots(tree, result) and covers_every_branch(tree, result)
   claim not result.is_empty()
@@ -29,7 +31,10 @@ pub fn balanced_candidates<Value: Owned, Label: Owned, S: Summary + Balanced + P
   var candidates = List<Candidate>()
   for number, side in summarize(tree, empty, alone) {
     branch = tree.branches[number]
-    prove can_join(side.from, side.to) by { sides_add_up(tree, counted(alone, false), number) }
+    prove can_join(side.from, side.to) by {
+      sides_add_up(tree, counted(alone, :marked), number)
+      sides_add_up(tree, counted(alone, :unmarked), number)
+    }
 
     // This may be past either end, but never past a leaf, since the depth on that side is 0.
     distance = (branch.length + (side.to.depth() - side.from.depth())) / 2.0

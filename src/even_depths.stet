@@ -5,7 +5,7 @@
 import ./balance { Balanced, balanced_candidates }
 import ./ranking { Candidate }
 import ./rules { are_roots, covers_every_branch }
-import ./sides { Summary }
+import ./sides { Group, Summary }
 import ./tree { Tree }
 
 // Sums of squares would be quicker, but they cancel when depths are nearly even, which is just the
@@ -13,8 +13,9 @@ import ./tree { Tree }
 type Spread { count: Int, mean: F64, deviation: F64 }
 
 Spread is Summary {
-  spec fn count_of(self, is_outsider: Bool) -> Int {
-    if is_outsider { 0 } else { @count }
+  // No leaf is marked.
+  spec fn count_of(self, group: Group) -> Int {
+    if group == :unmarked { @count } else { 0 }
   }
 
   // The whole's variance is the weighted mean of the parts' variances, plus that of their means.

@@ -3,13 +3,13 @@
 import ./balance { Balanced, balanced_candidates }
 import ./ranking { Candidate }
 import ./rules { are_roots, covers_every_branch }
-import ./sides { Summary }
+import ./sides { Group, Summary }
 import ./tree { Tree }
 
 type Reach { farthest: F64 }
 
 Reach is Summary {
-  spec fn count_of(self, _is_outsider: Bool) -> Int { 0 }
+  spec fn count_of(self, _group: Group) -> Int { 0 }
   fn joined(self, other: Reach) -> Reach { Reach { farthest: max(@farthest, other.farthest) } }
   fn moved(self, length: F64) -> Reach { Reach { farthest: @farthest + length } }
 }

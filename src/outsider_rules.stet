@@ -1,6 +1,7 @@
-// The terms that the claims about outsiders are written in.
-import ../reroot { Intrusion, OutsiderError }
-import ./cuts { are_apart, count_beyond }
+// The terms that the claims about outsiders are written in. An outsider is a leaf that was named,
+// an insider is any other leaf, and an intruder is an insider on the outsiders' side of a branch.
+import ../reroot { Intrusion, OutsiderError, Position }
+import ./cuts { are_apart, count_beyond, divide_alike }
 import ./ranking { Candidate }
 import ./rooted { Rooted }
 import ./rules { hangs_from_root }
@@ -18,8 +19,8 @@ pub spec fn named_leaves<Value: Owned, Label: Owned>(
     .map(node => degree(tree.branches, node) == 1 and names.has(name_of(tree.nodes[node])))
 }
 
-// Says of each node whether it's one of the other leaves.
-pub spec fn other_leaves<Value: Owned, Label: Owned>(
+// Says of each node whether it's an insider.
+pub spec fn insider_leaves<Value: Owned, Label: Owned>(
   tree: Tree<Value, Label>,
   is_outsider: [Bool],
 ) -> [Bool] {
@@ -27,7 +28,7 @@ pub spec fn other_leaves<Value: Owned, Label: Owned>(
     .map(node => degree(tree.branches, node) == 1 and not is_outsider[node])
 }
 
-// The root has two children. All the outsiders hang below one, and all other leaves below the
+// The root has two children. All the outsiders hang below one, and all the insiders below the
 // other.
 pub spec fn hangs_apart<Value: Owned, Label: Owned>(
   rooted: Rooted<Value, Label>,
@@ -59,7 +60,8 @@ pub spec fn top_branch<Value: Owned, Label: Owned>(
   top_branch(rooted, rooted.branches[above].parent) else above
 }
 
-// The branch `cut` of the unrooted tree has the outsiders on one side, and the rest on the other.
+// The branch `cut` of the unrooted tree has the outsiders on one side, and the insiders on the
+// other.
 pub spec fn sets_apart<Value: Owned, Label: Owned>(
   tree: Tree<Value, Label>,
   cut: Int,
@@ -71,6 +73,28 @@ pub spec fn sets_apart<Value: Owned, Label: Owned>(
         are_apart(tree, cut, one, other) == (is_outsider[one] != is_outsider[other])
       }
     }
+  }
+}
+
+// A root at the position divides the leaves as the branch `number` does.
+pub spec fn represents_branch<Value: Owned, Label: Owned>(
+  tree: Tree<Value, Label>,
+  position: Position,
+  number: Int,
+) -> Bool {
+  any cut in 0..tree.branches.size {
+    is_root_on(tree, position, cut) and divide_alike(tree, cut, number)
+  }
+}
+
+// The position is on a branch that sets the outsiders apart.
+pub spec fn is_beside<Value: Owned, Label: Owned>(
+  tree: Tree<Value, Label>,
+  position: Position,
+  is_outsider: [Bool],
+) -> Bool {
+  any cut in 0..tree.branches.size {
+    is_root_on(tree, position, cut) and sets_apart(tree, cut, is_outsider)
   }
 }
 
@@ -88,7 +112,8 @@ pub spec fn have_true_scores<Value: Owned, Label: Owned>(
   }
 }
 
-// The outsiders on one side of the branch `cut` and the rest on the other, whichever way is fewer.
+// The outsiders on one side of the branch `cut` and the insiders on the other, whichever way is
+// fewer.
 pub spec fn misplaced_by<Value: Owned, Label: Owned>(
   tree: Tree<Value, Label>,
   cut: Int,
@@ -97,10 +122,10 @@ pub spec fn misplaced_by<Value: Owned, Label: Owned>(
   require 0 <= cut < tree.branches.size
 
   ends = tree.branches[cut]
-  is_other = other_leaves(tree, is_outsider)
+  is_insider = insider_leaves(tree, is_outsider)
   min(
-    count_beyond(tree, is_outsider, ends.from, cut) + count_beyond(tree, is_other, ends.to, cut),
-    count_beyond(tree, is_outsider, ends.to, cut) + count_beyond(tree, is_other, ends.from, cut),
+    count_beyond(tree, is_outsider, ends.from, cut) + count_beyond(tree, is_insider, ends.to, cut),
+    count_beyond(tree, is_outsider, ends.to, cut) + count_beyond(tree, is_insider, ends.from, cut),
   )
 }
 
@@ -113,7 +138,7 @@ pub spec fn is_known<Value: Owned, Label: Owned>(
   any node, value in tree.nodes { degree(tree.branches, node) == 1 and name_of(value) == name }
 }
 
-// There are outsiders and other leaves, and only leaves are outsiders.
+// There are outsiders and insiders, and only leaves are outsiders.
 pub spec fn has_both_kinds<Value: Owned, Label: Owned>(
   tree: Tree<Value, Label>,
   is_outsider: [Bool],
@@ -123,7 +148,7 @@ pub spec fn has_both_kinds<Value: Owned, Label: Owned>(
       if is_so { degree(tree.branches, node) == 1 }
     })
     and is_outsider.has(true)
-    and other_leaves(tree, is_outsider).has(true)
+    and insider_leaves(tree, is_outsider).has(true)
 }
 
 // The reason that's given for a refusal is true.
@@ -136,7 +161,7 @@ pub spec fn is_fair_refusal<Value: Owned, Label: Owned>(
   is_outsider = named_leaves(tree, names, name_of)
   match error {
     :no_outsiders => names.is_empty()
-    :only_outsiders => not other_leaves(tree, is_outsider).has(true)
+    :only_outsiders => not insider_leaves(tree, is_outsider).has(true)
     :unknown_names(unknown) => not unknown.is_empty()
       and (every name in unknown { names.has(name) and not is_known(tree, name, name_of) })
       and every name in names { is_known(tree, name, name_of) or unknown.has(name) }
@@ -153,7 +178,7 @@ pub spec fn is_fair_refusal<Value: Owned, Label: Owned>(
 }
 
 // The intrusion's position is on a branch that has all the outsiders on one side. Its leaves are
-// all the others on that side, and no such branch has fewer.
+// all the insiders on that side, and no such branch has fewer.
 pub spec fn is_least_intrusion<Value: Owned, Label: Owned>(
   tree: Tree<Value, Label>,
   is_outsider: [Bool],
@@ -182,7 +207,7 @@ pub spec fn keeps_together<Value: Owned, Label: Owned>(
   every node, is_so in is_outsider { not (is_so and are_apart(tree, cut, first, node)) }
 }
 
-// The other leaves on the first outsider's side of the branch `cut`, in rising order.
+// The insiders on the first outsider's side of the branch `cut`, in rising order.
 pub spec fn intruders_at<Value: Owned, Label: Owned>(
   tree: Tree<Value, Label>,
   cut: Int,

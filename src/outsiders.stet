@@ -1,4 +1,5 @@
 // Scores a root by how many leaves it puts on the wrong side, given which of them are outsiders.
+// The other leaves are insiders.
 part proofs/outsiders
 
 import ../reroot { Intrusion, OutsiderError, Position }
@@ -7,14 +8,15 @@ import ./cuts {
   one_branch_leads_there, toward,
 }
 import ./outsider_rules {
-  hangs_apart, has_both_kinds, have_true_scores, intruders_at, intrudes, is_fair_refusal, is_known,
-  keeps_together, named_leaves, other_leaves, sets_apart, top_branch,
+  hangs_apart, has_both_kinds, have_true_scores, insider_leaves, intruders_at, intrudes, is_beside,
+  is_fair_refusal, is_known, keeps_together, named_leaves, represents_branch, sets_apart,
+  top_branch,
 }
 import ./ranking { Candidate }
 import ./rooted { Rooted }
 import ./ruled_out { ruled_out }
 import ./rules { are_roots, hangs_from_root, is_rehung }
-import ./sides { Sides, Summary, counted, summarize }
+import ./sides { Group, Sides, Summary, counted, summarize }
 import ./stretches { Stretch, is_listed, is_root_on }
 import ./tree { Tree }
 import ./walk { degree }
@@ -22,8 +24,9 @@ import ./walk { degree }
 type Tally { outsiders: Size, insiders: Size }
 
 Tally is Summary {
-  spec fn count_of(self, is_outsider: Bool) -> Int {
-    if is_outsider { @outsiders } else { @insiders }
+  // The outsiders are the marked leaves.
+  spec fn count_of(self, group: Group) -> Int {
+    if group == :marked { @outsiders } else { @insiders }
   }
 
   fn joined(self, other: Tally) -> Tally {
@@ -66,7 +69,7 @@ pub fn candidates<Value: Owned, Label: Owned>(
   // No way to divide the leaves is left out.
   claim if succeeds {
     every number in 0..tree.branches.size {
-      any candidate in result { divides_like(tree, candidate.position, number) }
+      any candidate in result { represents_branch(tree, candidate.position, number) }
     }
   }
 
@@ -107,40 +110,13 @@ fn scored(sides: [Sides<Tally>], places: [Stretch]) -> List<Candidate> {
       and (result[index].score == 0.0) == (misplaced_count(sides[place.branch]) == 0)
   }
 
-  var ranked = List<Candidate>()
-  for place in places {
-    ranked.push(Candidate {
-      position: place.middle,
-      score: F64(misplaced_count(sides[place.branch])),
-    })
-  }
-
-  ranked
+  places.map(place => Candidate {
+    position: place.middle,
+    score: F64(misplaced_count(sides[place.branch])),
+  })
 }
 
-// A root at the position divides the leaves as the branch `number` does.
-spec fn divides_like<Value: Owned, Label: Owned>(
-  tree: Tree<Value, Label>,
-  position: Position,
-  number: Int,
-) -> Bool {
-  any cut in 0..tree.branches.size {
-    is_root_on(tree, position, cut) and divide_alike(tree, cut, number)
-  }
-}
-
-// The position is on a branch that sets the outsiders apart.
-pub spec fn is_beside<Value: Owned, Label: Owned>(
-  tree: Tree<Value, Label>,
-  position: Position,
-  is_outsider: [Bool],
-) -> Bool {
-  any cut in 0..tree.branches.size {
-    is_root_on(tree, position, cut) and sets_apart(tree, cut, is_outsider)
-  }
-}
-
-// Returns the stretch that has all the outsiders on one side with the fewest other leaves, and how
+// Returns the stretch that has all the outsiders on one side with the fewest insiders, and how
 // many those are.
 fn tightest_place<Value: Owned, Label: Owned>(
   tree: Tree<Value, Label>,
@@ -215,8 +191,8 @@ fn tally_sides<Value: Owned, Label: Owned>(
     insiders: Int(tree.is_leaf(node) and not is_outsider[node]),
   })
 
-  prove counted(alone, true) == is_outsider
-    and counted(alone, false) == other_leaves(tree, is_outsider)
+  prove counted(alone, :marked) == is_outsider
+    and counted(alone, :unmarked) == insider_leaves(tree, is_outsider)
   summarize(tree, Tally { outsiders: 0, insiders: 0 }, alone)
 }
 
@@ -277,7 +253,7 @@ fn find_outsiders<Value: Owned, Label: Owned>(
   is_outsider
 }
 
-// How many other leaves share the outsiders' side, or none if there are outsiders on both sides.
+// How many insiders share the outsiders' side, or none if there are outsiders on both sides.
 fn intruder_count(side: Sides<Tally>) -> Int? {
   if side.to.outsiders == 0 {
     side.from.insiders
@@ -293,7 +269,7 @@ fn misplaced_count(side: Sides<Tally>) -> Int {
   min(side.from.insiders + side.to.outsiders, side.to.insiders + side.from.outsiders)
 }
 
-// Returns the other leaves on the side of the branch `cut` that has all of the outsiders.
+// Returns the insiders on the side of the branch `cut` that has all of the outsiders.
 fn intruders_behind<Value: Owned, Label: Owned>(
   tree: Tree<Value, Label>,
   cut: Int,

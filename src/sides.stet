@@ -8,22 +8,25 @@ import ./cuts {
 import ./tree { Tree }
 import ./walk { touches }
 
+// A way of rooting may mark some of the leaves, to have them counted apart from the rest.
+pub type Group = marked | unmarked
+
 // What's known of a set of leaves, as seen from one point.
 pub trait Summary {
-  // How many of the leaves are outsiders, or how many aren't, or 0 if the summary doesn't count.
-  // Claims use this to say that each leaf is summarized once, on its own side.
-  spec count_of(self, is_outsider: Bool) -> Int
+  // How many of the leaves are in the group, or 0 if the summary doesn't count them. Claims use
+  // this to say that each leaf is summarized once, on its own side.
+  spec count_of(self, group: Group) -> Int
 
   // The summary of both sets, which have no leaf in common.
   joined(self, other: Self) -> Self
     proved require can_join(self, other)
-    claim every kind: Bool {
-      result.count_of(kind) == @count_of(kind) + other.count_of(kind)
+    claim every group: Group {
+      result.count_of(group) == @count_of(group) + other.count_of(group)
     }
 
   // The same leaves, seen from `length` farther away.
   moved(self, length: F64) -> Self
-    claim every kind: Bool { result.count_of(kind) == @count_of(kind) }
+    claim every group: Group { result.count_of(group) == @count_of(group) }
 }
 
 // The leaves at each end of a branch, as seen from that end.
@@ -38,7 +41,7 @@ pub fn summarize<Value: Owned, Label: Owned, S: Summary + Plain>(
 ) -> List<Sides<S>> {
   require alone.size == tree.nodes.size
   proved require counts_one_at_most(alone)
-  proved require every kind: Bool { empty.count_of(kind) == 0 }
+  proved require every group: Group { empty.count_of(group) == 0 }
 
   claim result.size == tree.branches.size
   claim every number, branch in tree.branches {
@@ -57,16 +60,16 @@ pub fn summarize<Value: Owned, Label: Owned, S: Summary + Plain>(
     var below = alone[node]
     proof all_add_up(tree, alone, node, above)
     for index, number in walk.touching[node] {
-      invariant every kind: Bool {
+      invariant every group: Group {
         skipped = if walk.touching[node][..index].has(above) {
-          count_beyond(tree, counted(alone, kind), node, above)
+          count_beyond(tree, counted(alone, group), node, above)
         } else {
           0
         }
 
-        below.count_of(kind) >= 0
-          and below.count_of(kind) + skipped
-            == alone[node].count_of(kind) + count_around(tree, counted(alone, kind), node, index)
+        below.count_of(group) >= 0
+          and below.count_of(group) + skipped
+            == alone[node].count_of(group) + count_around(tree, counted(alone, group), node, index)
       }
 
       proof one_more_branch(tree, alone, node, index)
@@ -113,9 +116,9 @@ pub fn summarize<Value: Owned, Label: Owned, S: Summary + Plain>(
         is_counted(tree, alone, sides, walk.touching[node][later], node)
       }
 
-      invariant every kind: Bool {
-        after.count_of(kind) + count_around(tree, counted(alone, kind), node, index)
-          == count_around(tree, counted(alone, kind), node, walk.touching[node].size)
+      invariant every group: Group {
+        after.count_of(group) + count_around(tree, counted(alone, group), node, index)
+          == count_around(tree, counted(alone, group), node, walk.touching[node].size)
       }
 
       proof one_more_branch(tree, alone, node, index)
@@ -163,21 +166,21 @@ fn set_side<Value: Owned, Label: Owned, S: Plain>(
 
 // Together they count no more leaves than a list can hold.
 pub spec fn can_join<S: Summary>(one: S, other: S) -> Bool {
-  every kind: Bool {
-    0 <= one.count_of(kind)
-      and 0 <= other.count_of(kind)
-      and one.count_of(kind) + other.count_of(kind) <= 1 << 48
+  every group: Group {
+    0 <= one.count_of(group)
+      and 0 <= other.count_of(group)
+      and one.count_of(group) + other.count_of(group) <= 1 << 48
   }
 }
 
-// Says of each node whether it's a leaf of the given kind.
-pub spec fn counted<S: Summary + Plain>(alone: [S], kind: Bool) -> [Bool] {
-  alone.map(summary => summary.count_of(kind) == 1)
+// Says of each node whether it's a leaf in the group.
+pub spec fn counted<S: Summary + Plain>(alone: [S], group: Group) -> [Bool] {
+  alone.map(summary => summary.count_of(group) == 1)
 }
 
 pub spec fn counts_one_at_most<S: Summary + Plain>(alone: [S]) -> Bool {
   every summary in alone {
-    every kind: Bool { 0 <= summary.count_of(kind) <= 1 }
+    every group: Group { 0 <= summary.count_of(group) <= 1 }
   }
 }
 
@@ -191,8 +194,8 @@ pub spec fn is_counted<Value: Owned, Label: Owned, S: Summary + Plain>(
 ) -> Bool {
   tree.branches.get(number) is some(branch)
     and sides.get(number) is some(both)
-    and every kind: Bool {
-      (if node == branch.from { both.from } else { both.to }).count_of(kind)
-        == count_beyond(tree, counted(alone, kind), branch.other_end(node), number)
+    and every group: Group {
+      (if node == branch.from { both.from } else { both.to }).count_of(group)
+        == count_beyond(tree, counted(alone, group), branch.other_end(node), number)
     }
 }

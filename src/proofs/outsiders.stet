@@ -7,7 +7,7 @@ spec fn is_tally_of<Value: Owned, Label: Owned>(
   cut: Int,
   side: Sides<Tally>,
 ) -> Bool {
-  is_insider = other_leaves(tree, is_outsider)
+  is_insider = insider_leaves(tree, is_outsider)
   tree.branches.get(cut) is some(branch)
     and side.from.outsiders == count_beyond(tree, is_outsider, branch.to, cut)
     and side.from.insiders == count_beyond(tree, is_insider, branch.to, cut)
@@ -28,7 +28,7 @@ proof fn read_tally<Value: Owned, Label: Owned>(
     == sets_apart(tree, cut, is_outsider)
 
   branch = tree.branches[cut]
-  is_insider = other_leaves(tree, is_outsider)
+  is_insider = insider_leaves(tree, is_outsider)
   cut_has_two_sides(tree, cut, cut)
   count_is_zero(tree, is_outsider, branch.from, cut)
   count_is_zero(tree, is_outsider, branch.to, cut)
@@ -70,7 +70,7 @@ proof fn read_intruders<Value: Owned, Label: Owned>(
   far = if are_apart(tree, cut, first, branch.to) { branch.to } else { branch.from }
   count_is_size(
     tree,
-    other_leaves(tree, is_outsider),
+    insider_leaves(tree, is_outsider),
     far,
     cut,
     node => intrudes(tree, cut, is_outsider, node),
@@ -103,7 +103,7 @@ proof fn some_branch_keeps_together<Value: Owned, Label: Owned>(
 
   claim any cut in 0..tree.branches.size { keeps_together(tree, cut, is_outsider) }
 
-  if other_leaves(tree, is_outsider).find(true) is some(insider) {
+  if insider_leaves(tree, is_outsider).find(true) is some(insider) {
     own = tree.walk.touching[insider][0]
     prove every node in 0..tree.nodes.size {
       if node != insider { are_apart(tree, own, insider, node) }
@@ -127,7 +127,7 @@ proof fn none_intrude_if_set_apart<Value: Owned, Label: Owned>(
 }
 
 // A tree that's hung from a branch which sets the outsiders apart has them below one child.
-pub proof fn hang_apart<Value: Owned, Label: Owned>(
+pub proof fn rehanging_separates_outsiders<Value: Owned, Label: Owned>(
   tree: Tree<Value, Label>,
   position: Position,
   rooted: Rooted<Value, Label>,

@@ -43,9 +43,9 @@ spec fn counts_first<Value: Owned, Label: Owned, S: Summary + Plain>(
     0 <= branch_count <= tree.walk.touching[node].size,
     alone.size == tree.nodes.size
 
-  every kind: Bool {
-    summary.count_of(kind)
-      == alone[node].count_of(kind) + count_around(tree, counted(alone, kind), node, branch_count)
+  every group: Group {
+    summary.count_of(group)
+      == alone[node].count_of(group) + count_around(tree, counted(alone, group), node, branch_count)
   }
 }
 
@@ -59,16 +59,16 @@ proof fn one_more_branch<Value: Owned, Label: Owned, S: Summary + Plain>(
   require alone.size == tree.nodes.size, counts_one_at_most(alone)
 
   spec numbers = tree.walk.touching[node]
-  claim every kind: Bool {
-    marks = counted(alone, kind)
+  claim every group: Group {
+    marks = counted(alone, group)
     count_around(tree, marks, node, index + 1)
         == count_around(tree, marks, node, index) + count_beyond(tree, marks, node, numbers[index])
       and count_around(tree, marks, node, index + 1)
         <= count_around(tree, marks, node, numbers.size)
-      and alone[node].count_of(kind) + count_around(tree, marks, node, numbers.size) <= alone.size
+      and alone[node].count_of(group) + count_around(tree, marks, node, numbers.size) <= alone.size
   } by {
-    more_branches_count_more(tree, counted(alone, kind), node, index + 1, numbers.size)
-    branches_add_up(tree, counted(alone, kind), node)
+    more_branches_count_more(tree, counted(alone, group), node, index + 1, numbers.size)
+    branches_add_up(tree, counted(alone, group), node)
   }
 }
 
@@ -83,13 +83,13 @@ proof fn all_add_up<Value: Owned, Label: Owned, S: Summary + Plain>(
     alone.size == tree.nodes.size,
     counts_one_at_most(alone)
 
-  claim every kind: Bool {
-    marks = counted(alone, kind)
-    alone[node].count_of(kind) + count_around(tree, marks, node, tree.walk.touching[node].size)
+  claim every group: Group {
+    marks = counted(alone, group)
+    alone[node].count_of(group) + count_around(tree, marks, node, tree.walk.touching[node].size)
       == count_beyond(tree, marks, node, number)
         + count_beyond(tree, marks, tree.branches[number].other_end(node), number)
   } by {
-    branches_add_up(tree, counted(alone, kind), node)
-    sides_add_up(tree, counted(alone, kind), number)
+    branches_add_up(tree, counted(alone, group), node)
+    sides_add_up(tree, counted(alone, group), number)
   }
 }
