@@ -160,3 +160,15 @@ test "links that were edited to make no tree are refused" {
   expect refusal(rooted, :names)
     == "at node {blamed}, this isn't a tree whose root has two children or more"
 }
+
+test "a tree with two faults is refused for the one that's met first as it's written" {
+  var early_label = fork(leaf_label: "&x")
+  early_label.branches[2].length = -1.0
+  expect write(early_label, :names) fails :label_like_comment(0, _)
+
+  var late_label = fork(inner_label: "&x")
+  late_label.branches[2].length = -1.0
+  expect write(late_label, :names) fails :bad_length(2)
+  late_label.branches[2].parent = 0
+  expect write(late_label, :names) fails :not_a_tree(2)
+}
