@@ -1,8 +1,17 @@
 # reroot
 
-A Stet package that finds where an unrooted tree should be rooted: at the middle of its longest path, beside a named group of outsiders, or where its leaves' depths vary least. It returns the rehung tree and the next best roots. Your data on nodes and branches can be of any type that can be copied, and each branch's label stays on that branch. It reads and writes Newick, so you can go from text to text.
+A tree that's inferred from similarities, such as a family tree of species, has branch lengths but no natural top. This Stet package finds where its root should go, and hangs the tree from there without moving any label to the wrong branch. It can put the root at the middle of the longest path, beside a group of outsiders, or where the leaves' depths vary least.
 
-Add it to your project with `stet add PATH/TO/THIS/FOLDER trees/reroot`, and then:
+This page relies on four terms:
+
+- **Newick** is the usual way to write a tree as text. Parentheses group a node's children, and a colon gives the length of the branch above a node. So `((a:1,b:2)90:3,c:4,d:5);` has four leaves, and `a` and `b` share a branch of length 3. The outermost parentheses are the tree's top.
+- A **support value**, such as that 90, says how well the data supports a branch. It's written like a node's name, but it's the label of the branch above that node.
+- **Outsiders**, also called an outgroup, are leaves that you know to have split off first. The root belongs between them and the remaining leaves, which are the insiders.
+- A **former root** is a top with just two children. It's left over from an earlier rooting, and cuts what is really one branch in two.
+
+## Rooting a tree from text to text
+
+Add the package to your project with `stet add PATH/TO/THIS/FOLDER trees/reroot`. This program reads two trees, removes the second one's former root, and roots each beside the outsider `f`:
 
 ```stet
 import trees/reroot
@@ -10,7 +19,7 @@ import trees/reroot
 fn main() {
   text = "((a:1,b:1)90:1,(c:1,d:1)80:1,(e:1,(f:1,g:1)60:1)70:1); ((a:1,f:2)95:1,(c:1,d:8)95:2);"
 
-  // :supports says that the text after a closing parenthesis is the label of the branch above.
+  // The style :supports says that a support value follows each closing parenthesis.
   for tree in reroot.read_newick(text, :supports, former_roots: :remove) {
     rooted = reroot.beside_outsiders(tree, ["f"], name => name).tree
     Console.print(reroot.write_newick(rooted, :supports, name => name, label => label))
@@ -23,9 +32,97 @@ That prints:
     (((((a:1,b:1)90:1,(c:1,d:1)80:1)70:1,e:1)60:1,g:1):0.5,f:0.5);
     ((a:1,(c:1,d:8)95:3):1,f:1);
 
+If you know of no outsiders, call `reroot.at_midpoint(tree)` or `reroot.at_even_depths(tree)` instead. The small functions turn a node's or a branch's data into text, which here it already is.
+
+### Warning: the wrong style misplaces support values
+
+The other style, `:names`, takes what follows a closing parenthesis for that node's name. A name stays with its node, and rooting can put another branch above that node. **So if you read support values as names, they're misplaced, and nothing tells you.**
+
+```stet
+import trees/reroot
+
+fn main() {
+  text = "((a:1,b:1)90:1,(c:1,d:1)80:1,e:1);"
+
+  for style in reroot.Style.all {
+    for tree in reroot.read_newick(text, style) {
+      rooted = reroot.beside_outsiders(tree, ["a"], name => name).tree
+      written = reroot.write_newick(rooted, style, name => name, label => label)
+      Console.print("{style.name}: {written}")
+    }
+  }
+}
+```
+
+That prints:
+
+    supports: ((((c:1,d:1)80:1,e:1)90:1,b:1):0.5,a:0.5);
+    names: ((((c:1,d:1)80:1,e:1):1,b:1)90:0.5,a:0.5);
+
+As a support value, 90 still divides `a` and `b` from the rest. As a name, it now seems to support all the leaves but `a`.
+
+### Warning: comments are dropped
+
+Square brackets that come next after a length hold that branch's label, as in `a:3[100]`. Any others are a comment. **A comment is dropped, even if it holds a number.** So in `(a:1,b:1)[100]:1`, the 100 is lost without a word.
+
+The exception is an annotation, which is a comment that begins with `&`, such as `[&&NHX:B=100]`. Many programs write their support values that way, but the text doesn't say whether such data belongs to a node or a branch. So an annotation inside a tree refuses the whole text, unless you [ask for it to be dropped](#choices).
+
+## What's proved, and what's only tested
+
+It's proved that rehanging a tree loses and misplaces nothing, and that a root beside outsiders sets them apart. It's only tested that a root is really the midpoint or the most even place, and that Newick is read and written correctly. The calls and fields that are named here are described under [Details](#details).
+
+### Proved
+- `Tree.new` accepts exactly the trees that have a branch and usable lengths, and keeps them as given. If it refuses, the branch or node that it names has that fault. `at` accepts exactly the inner nodes and the points on branches.
+- Rooting keeps every node's value, and every branch's ends, length and label, apart from the one branch that a root may split. Every label still divides the leaves into the same two sets, and the leaves are still the only nodes with nothing below them.
+- No distance between leaves changes, except by rounding in a split branch. Its two parts are never negative, they add up to its length, and the split is at the chosen position. The rounding is at most 1e-15 times the length, plus 1e-60, though that bound isn't proved for a branch longer than 1e59.
+- The root is at the node, or on the branch, that's reported as chosen, and it has at least two children. Every other node hangs from it. `above`, `below` and `depths()` agree with the branches, and `preorder` has each node once, after its parent.
+- The root and its alternatives are the places with the lowest scores, in order, and there are as many as you asked for unless the places run out. No two are at the same node or on the same branch, and `at` accepts each one. For the midpoint and even depths, a place is scored on every branch or at one of its ends. For outsiders, one is scored for every way that a branch divides the leaves, and its score is right.
+- `beside_outsiders` succeeds whenever every name matches a leaf, and a branch divides those leaves from the insiders. The root then has two children, with the outsiders below one and the insiders below the other. If it fails, its reason is true, and no branch has all the outsiders on one side with fewer intruders than it reports.
+- Removing a former root joins its two branches as described below, and changes no other name, length or label. Every branch still divides the remaining leaves into the same two sets. It's only tested that `read_newick` applies this to the right trees, and returns its result.
+- No text makes `read_newick` panic or loop forever. In the rest of the package too, every loop ends, no index is out of range, and no integer overflows. The exceptions are the three checks below, your own `name_of` or `label_of`, and the limits of memory and of std's lists and sets.
+
+These proofs are checked for the types of data, and the `name_of` functions, that this repository uses. For your own types, your release proves again only what keeps the package's indexes in range, which takes some tens of seconds the first time. If your `name_of` has effects, such as logging, what's proved above of scores and of outsiders doesn't cover that call.
+
+### Checked on every call
+- A point that the package works out in floats has to lie on its branch. It would panic otherwise, which no test has made it do.
+- `depths()` panics if you've edited a `preorder`, an `above` or a `parent` that it follows to name something that doesn't exist. After any other edit it may give wrong depths. It's proved not to panic on a tree as it was returned.
+- `is_leaf` panics if you give it a number that isn't a node's.
+
+### Only tested
+Worked examples, or slow and obvious versions on generated trees, check these:
+- For the midpoint and even depths, the scores are right and never NaN, and the place that's scored on each branch is its best.
+- A root beside outsiders is halfway along its branch, no two of its alternatives divide the leaves alike, and `name_of` is only called on leaves.
+- A split branch's two lengths add up to exactly the original, and whole paths between leaves keep their lengths. A sum of floats that you make along a path can still round differently.
+- In `preorder`, all that hangs below a node follows it directly.
+- Newick is read, written and refused as this page says, annotations and underscores included. So it's only tested that every label separates the same leaves from text to text, and that what's written reads back the same.
+
+## Details
+
 Every call can be used in a command, a server, a web page or a library of your own, even one that's built for another language. Your `export fn` can fail with any of the package's errors: `TreeError`, `BadPosition`, `OutsiderError`, `ReadError` and `WriteError`.
 
-You can also build a tree from your own data:
+Nothing recurses, and the time grows as n log n. A tree of a million nodes, however deep, is rooted in about a second, and goes from text to text in a few.
+
+### Choosing a root
+
+| Call | Where the root goes | Its score (lower is better) | The alternatives |
+|-|-|-|-|
+| `at_midpoint(tree)` | The middle of the longest path | The distance to the farthest leaf | The inner nodes nearest to that middle |
+| `at_even_depths(tree)` | Where leaf depths vary least | Their standard deviation | The best points on other branches |
+| `beside_outsiders(tree, names, name_of)` | The middle of the branch between those leaves and the insiders | How many leaves are on the wrong side | The middles of other branches |
+
+Each returns a `Rooting`, with the rehung `tree`, the `chosen` position and its score, and the three `alternatives` that score next best. Pass `alternatives: n` for another number. `at(tree, position)` hangs the tree from one of those, or from a position of your own. That's `:at_node(node)`, or `:on_branch(branch, distance)` measured from the branch's `from` end.
+
+`beside_outsiders` fails if a name matches no leaf, or if no single branch divides the outsiders from the insiders. It then finds the branch that has all the outsiders on one side with the fewest insiders. Those are the intruders, and `:intruders(…)` has them and that branch's middle.
+
+### The rehung tree
+
+Nodes and branches keep their numbers. A node has its `value`, the branch `above` it and the branches `below` it, and a branch has its `parent`, `child`, `length` and `label`. `preorder` lists the nodes from the root down, and `depths()` gives their distances from it.
+
+If the root is inside a branch, it's a new last node with no value, and the branch's second part is a new last branch. Both parts carry the label, since both separate the same leaves. Rooting never removes a node, not even one with just two branches.
+
+### Trees of your own data
+
+The data on nodes and branches can be of any type that can be copied. `Tree.new` fails unless there's a branch, and the branches join all the nodes with no loop. The lengths have to be usable too: finite, not negative, and in all at most half of the largest float.
 
 ```stet
 import trees/reroot { Branch, Tree }
@@ -63,88 +160,40 @@ That prints:
 
 demo/main.stet is a longer program, which draws a tree from each kind of root.
 
-## Choosing a root
-
-| Call | Where the root goes | Its score (lower is better) | The alternatives |
-|-|-|-|-|
-| `at_midpoint(tree)` | The middle of the longest path | The distance to the farthest leaf | The inner nodes nearest to that middle |
-| `at_even_depths(tree)` | Where leaf depths vary least | Their standard deviation | The best points on other branches |
-| `beside_outsiders(tree, names, name_of)` | The middle of the branch between those leaves and the rest | How many leaves are on the wrong side | The middles of other branches |
-
-Each returns a `Rooting`, with the rehung `tree`, the `chosen` position and its score, and up to three `alternatives`, best first. Pass `alternatives: n` for another number. `at(tree, position)` hangs the tree from one of those, or from any position of your own: `:at_node(node)`, or `:on_branch(branch, distance)` measured from the branch's `from` end.
-
-`Tree.new` fails unless the branches join all the nodes with no loop, and every length is finite and not negative. `beside_outsiders` only calls `name_of` on leaves, so inner nodes need no names. It fails if a name matches no leaf, or if no single branch divides the outsiders from the rest. In that case `:intruders(…)` has the fewest leaves that would have to join them, and where the root would then be.
-
-## The rehung tree
-
-Nodes and branches keep their numbers. A node has its `value`, the branch `above` it and the branches `below` it, and a branch has its `parent`, `child`, `length` and `label`. `preorder` lists the nodes from the root down, and `depths()` gives their distances from it.
-
-If the root is inside a branch, it's a new last node with no value, and the branch's second part is a new last branch. Both parts carry the label, since both separate the same leaves. Rooting never removes a node, so a former root stays as a node with one child, unless you had `read_newick` remove it.
-
-Nothing recurses, and the time grows as n log n. A tree of a million nodes takes about a second to root.
-
-## Newick
-
-Newick puts a branch's support value where a node's name would go, so both calls need a style:
-
-| Style | After a closing parenthesis comes | Written in square brackets after the length, as in `a:3[100]` |
-|-|-|-|
-| `:supports` | The label of the branch above that node | The label of a leaf's branch |
-| `:names` | That node's name | Every label |
-
-**The wrong style misplaces support values, and nothing tells you.** A name stays with its node, and rooting can put another branch above that node. So if the numbers after the parentheses are support values, read them with `:supports`:
-
-```stet
-import trees/reroot
-
-fn main() {
-  text = "((a:1,b:1)90:1,(c:1,d:1)80:1,e:1);"
-
-  for style in reroot.Style.all {
-    for tree in reroot.read_newick(text, style) {
-      rooted = reroot.beside_outsiders(tree, ["a"], name => name).tree
-      written = reroot.write_newick(rooted, style, name => name, label => label)
-      Console.print("{style.name}: {written}")
-    }
-  }
-}
-```
-
-That prints:
-
-    supports: ((((c:1,d:1)80:1,e:1)90:1,b:1):0.5,a:0.5);
-    names: ((((c:1,d:1)80:1,e:1):1,b:1)90:0.5,a:0.5);
-
-As a support value, 90 still divides `a` and `b` from the rest. As a name, it now seems to support all the leaves but `a`.
+### Reading Newick
 
 `read_newick(text, style)` returns each tree in the text, in order, as a `Tree<Text, Text>`. Nodes are numbered in the order they begin, so `at(tree, :at_node(0))` hangs a tree from its top.
 
-- Names and labels are kept exactly, unless you ask for [underscores as spaces](#underscores-for-spaces), and an empty one means none. One that has white space or any of `()[]':;,` needs single quotes, with its own quotes doubled. That goes for a label in square brackets too.
-- Every branch needs a length. In either style, square brackets that come next after it hold the branch's label, unless that would begin with `&`. All others are [comments](#comments-and-annotations), and don't nest.
-- The top has no branch, so a length or a label there is skipped. A name is kept.
-- A top with two children is a former root, and stays unless you pass `former_roots: :remove`. Then it goes, with its name, and its two branches become one, with the sum of their lengths and the label that either has. Node 0 is then its first child, which may be a leaf.
-- One bad tree refuses the whole text, with a `ReadError` that has the `reason`, `line` and `column`. That's for text that isn't Newick or has no tree, a missing length, a top with fewer than two children, two different labels for one branch, an annotation, or lengths that `Tree.new` would refuse.
+- Names and labels are kept exactly, unless you choose underscores as spaces, and an empty one means none. One that has white space or any of `()[]':;,` needs single quotes, with its own quotes doubled. That goes for a label in square brackets too, so `a:3[two words]` is refused.
+- Every branch needs a length. The top has no branch, so a length or a label there is skipped, but a name is kept.
+- Comments don't nest. One is an annotation if its first character, white space aside, is `&`, and such brackets never hold a label.
+- One bad tree refuses the whole text, with a `ReadError` that has the `reason`, `line` and `column`. That happens for text that isn't Newick or has no tree, a missing or unusable length, a top with fewer than two children, two different labels for one branch, or an annotation.
 
-`write_newick(rooted, style, name_of, label_of)` returns one tree, with children in the order of `below`. Your two functions turn a node's value and a branch's label into text. It quotes only where it must, and gives a length the fewest digits that read back the same. What wouldn't read back the same is refused, with a `WriteError` that has the node's or the branch's number:
+### Writing Newick
 
-- An inner node's name in the supports style, even the root's.
-- A label that begins with `&` and would go in square brackets.
-- Lengths that couldn't be read, or links that you've edited to make no tree.
+`write_newick(rooted, style, name_of, label_of)` writes one tree, with children in the order of `below`. It quotes only where it must, and gives a length the fewest digits that read back the same. In the supports style only a leaf's branch has its label in square brackets, and in the names style every branch does.
 
-A tree of a million nodes, however deep, is read, rooted and written in a few seconds.
+What wouldn't read back the same is refused, with a `WriteError` that has the node's or the branch's number. That happens for an inner node's name in the supports style, even the root's, and for a label that begins with `&` and would go in square brackets. It also happens for unusable lengths, and for links that you've edited to make no tree.
 
-### Comments and annotations
+### Choices
 
-An annotation is a comment whose first character, white space aside, is `&`, as in `[&&NHX:B=100]`. Many programs write their support values that way, but the text doesn't say whether such data belongs to a node or a branch. So in either style, an annotation inside a tree's outermost parentheses refuses the whole text, with the reason `:annotation` and the line and column of its `[`. The default is `annotations: :refuse`. If you can do without them, pass `annotations: :drop`.
+`read_newick` takes three more choices in either style, and `write_newick` takes `underscores` too.
+
+- With `former_roots: :remove`, a former root goes, and so does its name. Its two branches become one, with the sum of their lengths and the label that either has, and two different labels are refused. Node 0 is then its first child, which may be a leaf. The default is `:keep`.
+- With `annotations: :drop`, annotations are dropped like other comments. The default is `:refuse`, which gives the reason `:annotation` and points to its `[`. Those outside a tree's outermost parentheses, such as a leading `[&U]`, are always dropped.
+- With `underscores: :as_spaces`, each underscore in an unquoted name is read as a space, and each plain space in a name is written as an underscore. A name that has an underscore of its own, or needs quotes for anything else, is quoted with its spaces left as they are, as in `'E_coli K12'`. Labels are never respelled. The default is `:literal`. To get the same names back, read a text with the choice that it was written with.
 
 ```stet
 import trees/reroot
 
 fn main() {
-  text = "((a:1,b:1):1[&&NHX:B=100],c:1,d:1);"
+  text = "((Homo_sapiens:1,Pan_troglodytes:1)90:1[&r=2],Gorilla_gorilla:2,Pongo_abelii:4);"
 
-  for tree in reroot.read_newick(text, :supports, annotations: :drop) {
-    rooted = reroot.at(tree, :at_node(0))
+  for tree in reroot.read_newick(text, :supports, underscores: :as_spaces, annotations: :drop) {
+    rooted = reroot.beside_outsiders(tree, ["Pongo abelii"], name => name).tree
+    Console.print(
+      reroot.write_newick(rooted, :supports, name => name, label => label, underscores: :as_spaces),
+    )
     Console.print(reroot.write_newick(rooted, :supports, name => name, label => label))
   }
 
@@ -157,81 +206,8 @@ fn main() {
 
 That prints:
 
-    ((a:1,b:1):1,c:1,d:1);
-    line 1, column 13: this annotation can't be kept, but annotations can be dropped on request
-
-Annotations outside those parentheses, such as a leading `[&U]`, are always dropped. **So are all other comments, even if they hold a number.** In `(a:1,b:1)[100]:1`, the 100 comes before the length, so it's no label, and is lost without a word.
-
-### Underscores for spaces
-
-Most Newick texts have an underscore for each space in a name. Either call takes `underscores: :as_spaces`, in either style. The default is `:literal`, where an underscore is just an underscore.
-
-```stet
-import trees/reroot
-
-fn main() {
-  text = "((Homo_sapiens:1,Pan_troglodytes:1)90:1,Gorilla_gorilla:2,Pongo_abelii:4);"
-
-  for tree in reroot.read_newick(text, :supports, underscores: :as_spaces) {
-    rooted = reroot.beside_outsiders(tree, ["Pongo abelii"], name => name).tree
-    Console.print(
-      reroot.write_newick(rooted, :supports, name => name, label => label, underscores: :as_spaces),
-    )
-    Console.print(reroot.write_newick(rooted, :supports, name => name, label => label))
-  }
-}
-```
-
-That prints:
-
     (((Homo_sapiens:1,Pan_troglodytes:1)90:1,Gorilla_gorilla:2):2,Pongo_abelii:2);
     ((('Homo sapiens':1,'Pan troglodytes':1)90:1,'Gorilla gorilla':2):2,'Pongo abelii':2);
+    line 1, column 40: this annotation can't be kept, but annotations can be dropped on request
 
-With `:as_spaces`:
-
-- Each underscore in an unquoted name is read as one space. A quoted name is kept exactly.
-- Each plain space in a name is written as an underscore, with no quotes. A name that has other white space, any of `()[]':;,` or an underscore of its own is quoted instead, with its spaces left as they are. So `E_coli` is written as `'E_coli'`, and doesn't read back as `E coli`.
-- That covers the names of leaves and of inner nodes, and never a label.
-
-To get the same names back, read a text with the choice that it was written with.
-
-## What's proved, and what's tested
-
-It's proved that rehanging a tree loses and misplaces nothing, and that a root beside outsiders sets them apart. It's only tested that a root is really the midpoint or the most even place, and that Newick is read and written correctly.
-
-The proofs have two limits:
-- They're checked for the types of data, and the `name_of` functions, that this repository uses. For your own types, your release proves again only what the package needs to keep its indexes in range. That takes some tens of seconds the first time.
-- If the `name_of` that you give `beside_outsiders` has effects, such as logging, then Ranking and Outsiders below don't cover that call.
-
-### Proved
-- **Input.** `Tree.new` accepts exactly the trees that have a branch and usable lengths, and keeps them as given. If it refuses, the branch or node that it names has that fault. `at` accepts exactly the inner nodes and the points on branches.
-- **Nothing is lost.** Every node keeps its value, and an added root has none. Every branch joins the same two nodes with the same length and label, except that a split one becomes two, which join its ends to the root and both have its label.
-- **Distances.** No distance between leaves changes, except by rounding in a split branch. Its two parts are never negative, they add up to its length, and the split is at the chosen position. The rounding is at most 1e-15 times the length, plus 1e-60. For a branch longer than 1e59, that bound isn't proved.
-- **Labels.** In a rehung tree, every label still divides the leaves into the same two sets (proved.stet).
-- **Leaves.** The nodes with nothing below them are exactly the original leaves. The root has at least two children, so it's never a leaf.
-- **Shape.** The root is the node, or on the branch, that's reported as chosen. Every other node has one parent, going up from it leads to the root, and `above` and `below` agree with the branches. `preorder` has each node once, after its parent. `depths()` gives the root 0, and each other node its parent's depth plus its branch's length.
-- **Ranking.** The package scores a list of places, and returns those with the lowest scores, in order: first the root, and then as many alternatives as you asked for, unless the places run out. No two are at the same node or on the same branch, and `at` accepts each one.
-  - For the midpoint and even depths, the list has a place on every branch or at one of its ends. That its score is right is only tested.
-  - For outsiders, the list has a place for every way that a branch divides the leaves, and its score is how many leaves it puts on the wrong side.
-- **Outsiders.** `beside_outsiders` succeeds whenever every name matches a leaf, and a branch divides those leaves from the rest. The root then has two children, with all the named leaves below one and all other leaves below the other. If it fails, the reason that it gives is true.
-  - The intruders are all the other leaves on the outsiders' side of the reported position. No branch has all the outsiders on one side with fewer others.
-- **Former roots.** Removing a top keeps the other nodes' names, and the other branches' lengths and labels. The joined branch has the float sum of the two lengths, and the label that either had. Two different labels are refused. Every branch still divides the remaining leaves into the same two sets. That's proved of the removal alone, so it's only tested that `read_newick` applies it to the right trees, and returns its result.
-- **No crashes or hangs.** No text makes `read_newick` panic or loop forever. In the rest of the package too, every loop ends, no index is out of range, and no integer overflows. The exceptions are the three checks below, a panic or a loop in your own `name_of` or `label_of`, and the limits of memory and of std's lists and sets.
-
-### Checked on every call
-- A point that the package works out in floats lies on its branch. It would panic otherwise, which no test has made it do.
-- `depths()` panics if you've edited a `preorder`, an `above` or a `parent` that it follows to name something that doesn't exist. It notices no other edit, and may then give wrong depths. It's proved not to panic on a tree as it was returned.
-- `is_leaf` panics if you give it a number that isn't a node's.
-
-### Only tested
-These are compared with slow and obvious versions on generated trees, or with worked examples:
-- For the midpoint and even depths, the scores are right and never NaN, and the place that's scored on each branch is its best. So it's only tested that the root is really the midpoint, or where depths vary least.
-- A root beside outsiders is halfway along its branch, and no two of its alternatives divide the leaves alike.
-- A split branch's two lengths add up to exactly the original, with no rounding, and whole paths between leaves keep their lengths. A sum of floats that you make along a path can still round differently.
-- `beside_outsiders` only calls `name_of` on leaves.
-- In `preorder`, all that hangs below a node follows it directly.
-- What a Newick text is read as, what's written, and what's refused and where. So it's only tested that every label separates the same leaves from text to text, and that what's written reads back the same.
-- That an annotation inside a tree is refused, unless you ask for it to be dropped.
-- How underscores stand for spaces, and that the choice changes no label, length, shape or refusal.
-
-test/large.stet roots trees of a million nodes, and test/large_newick.stet reads and writes them. test/add.sh adds the package to a new project, and checks that the examples above print what's shown. test/add_library.sh adds a library that makes every call to a program, and test/export_errors.sh checks that each error can be exported. The scripts in slow/ have to be run by hand. They release commands, web pages, libraries for Python, C, JavaScript and Wasm, and the package's main file.
+NOTES.md has the finer rules, such as those on rounding and ties. AGENTS.md is for those who change the package.

@@ -111,7 +111,7 @@ test "a refusal points into the text as it was given" {
   panic("a bad text was accepted")
 }
 
-// The rules are those under "Underscores for spaces" in README.md.
+// The rules are those under "Choices" in README.md.
 test "every short awkward name is spelled by the rules for underscores" {
   style = each(Style.all)
   start = each(awkward)
