@@ -32,7 +32,10 @@ pub fn balanced_candidates<Value: Owned, Label: Owned, S: Summary + Balanced + P
   for number, side in summarize(tree, empty, alone) {
     branch = tree.branches[number]
     prove can_join(side.from, side.to) by {
+      // In each group, the two sides together have each leaf once.
       sides_add_up(tree, counted(alone, :marked), number)
+
+      // So neither sum can be more than the number of nodes.
       sides_add_up(tree, counted(alone, :unmarked), number)
     }
 

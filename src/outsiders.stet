@@ -156,6 +156,7 @@ fn tightest_place<Value: Owned, Label: Owned>(
   proof some_branch_keeps_together(tree, is_outsider)
   var tightest: (Stretch, Int)? = none
   for done, place in places {
+    // The best so far is one of the places, with its own count.
     invariant if tightest is some((best, fewest)) {
       (any other in places { identical(other, best) })
         and intruder_count(sides[best.branch]) == fewest

@@ -59,7 +59,9 @@ pub fn walk_from<Label: Owned>(top: Int, node_count: Size, branches: [Branch<Lab
 
   // No node is visited twice, so nothing is left waiting after this many turns.
   for turn in 0..node_count {
+    // Only an importer needs this, to see that no index or level overflows (see ruled_out.stet).
     invariant above.size == node_count and levels.all(level => level <= turn)
+
     invariant leads_up(top, branches, above, levels)
     invariant is_under_way(top, branches, above, order, places, waiting)
 
@@ -72,8 +74,10 @@ pub fn walk_from<Label: Owned>(top: Int, node_count: Size, branches: [Branch<Lab
     order.push(node)
     next_level = levels[node] + 1
     for index, number in reverse touching[node] {
-      invariant is_under_way(top, branches, above, order, places, waiting)
+      // An importer needs this too.
       invariant above.size == node_count and levels.all(level => level <= turn + 1)
+
+      invariant is_under_way(top, branches, above, order, places, waiting)
       invariant next_level == levels[node] + 1
       invariant every branch in branches {
         branch.from == node or branch.to == node or is_followed(branch, top, above, places)

@@ -34,9 +34,6 @@ proof fn read_tally<Value: Owned, Label: Owned>(
   count_is_zero(tree, is_outsider, branch.to, cut)
   count_is_zero(tree, is_insider, branch.from, cut)
   count_is_zero(tree, is_insider, branch.to, cut)
-  prove every node in 0..tree.nodes.size {
-    is_insider[node] == (degree(tree.branches, node) == 1 and not is_outsider[node])
-  }
 }
 
 // What `intruder_count` gives for a branch.
@@ -109,10 +106,7 @@ proof fn some_branch_keeps_together<Value: Owned, Label: Owned>(
       if node != insider { are_apart(tree, own, insider, node) }
     } by {
       one_branch_leads_there(tree, insider, node, own)
-      prove tree.walk.touching[insider].has(toward(tree, insider, node))
     }
-
-    prove keeps_together(tree, own, is_outsider)
   }
 }
 

@@ -67,6 +67,7 @@ proof fn one_more_branch<Value: Owned, Label: Owned, S: Summary + Plain>(
         <= count_around(tree, marks, node, numbers.size)
       and alone[node].count_of(group) + count_around(tree, marks, node, numbers.size) <= alone.size
   } by {
+    // The first few branches count no more than all of them do.
     more_branches_count_more(tree, counted(alone, group), node, index + 1, numbers.size)
     branches_add_up(tree, counted(alone, group), node)
   }
